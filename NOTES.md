@@ -1,0 +1,15 @@
+# Notes
+
+## Open questions
+- **Does running out of paint remove an option?** SPEC.md doesn't say. Here it does: a color is possible only while either painter has a coat of it, so using the last coat can strand panels.
+- **Does a reserved panel restrict its neighbors before it's painted?** Here it does, since otherwise a reservation could be painted over from next door.
+- **May a painter pass?** Here only when they have no legal move. With free passes, no trap could be sprung.
+
+## Rules that must always hold
+1. Touching panels never share a color.
+2. A panel and its mirror, once both are painted, always share a color.
+3. A stranded panel is charged once, to the painter whose move removed its last option. No other panel is charged.
+4. The computer counts that penalty before it chooses any move.
+5. Finishing my rival's mirror pays more than any other way of painting that panel.
+6. I paint only with paint that I drafted, and a refused move costs me nothing.
+7. The game never gets stuck: it goes on until every panel is painted or stranded, and then it ends.

@@ -1,0 +1,80 @@
+// The paint pots, and the draft in which the two painters share them out.
+import random
+
+pub const color_count = 4
+pub const pot_count = 2 * color_count
+
+pub type Color = red | amber | green | blue
+pub type Painter = player | computer
+pub type PotIndex = Int where 0 <= it < pot_count
+type PotSize = Int where 2 <= it <= 4
+
+// One coat paints one panel.
+pub data Pot { color: Color, coats: PotSize }
+
+// How many coats of each color one painter has.
+pub type Shelf = [Size; color_count]
+
+pub type Draft {
+  pub readonly pots: [Pot; pot_count],
+  pub readonly owners: [Painter?; pot_count],
+  pub readonly first: Painter,
+}
+
+pub type PotTaken {}
+
+pub fn Painter.rival(self) -> Painter {
+  match self {
+    :player => :computer
+    :computer => :player
+  }
+}
+
+// Deals two pots of each color.
+pub fn deal(edit rng: random.Rng) -> [Pot; pot_count] {
+  var pots = [Pot { color: :red, coats: 2 }; pot_count]
+  for index, edit pot in pots {
+    pot = Pot { color: Color.all[index / 2], coats: rng.between(2, 4) }
+  }
+
+  pots
+}
+
+pub fn Draft.new(pots: [Pot; pot_count], first: Painter) -> Draft {
+  Draft { pots, owners: [none; pot_count], first }
+}
+
+// Returns who picks next, or none when every pot is taken. The picks go A, B, B, A, A, B, B, A, so
+// that picking first is worth little.
+pub fn Draft.turn(self) -> Painter? {
+  taken = @owners.count(owner => owner is not none)
+  if taken == pot_count { return none }
+  if taken % 4 is 0 | 3 { @first } else { @first.rival() }
+}
+
+pub fn Draft.free_pots(self) -> List<PotIndex> {
+  var free = List<PotIndex>()
+  for index, owner in @owners {
+    if owner is none { free.push(index) }
+  }
+
+  free
+}
+
+// Gives a pot to the painter whose turn it is.
+pub fn Draft.pick(edit self, index: PotIndex) {
+  claim fails == ((old @owners)[index] is not none)
+  claim if fails { identical(self, old self) }
+
+  if @owners[index] is not none { fail PotTaken {} }
+  @owners[index] = @turn()
+}
+
+pub fn Draft.shelf(self, painter: Painter) -> Shelf {
+  var shelf: Shelf = [0; color_count]
+  for index, pot in @pots {
+    if @owners[index] == painter { shelf[Int(pot.color)] += pot.coats }
+  }
+
+  shelf
+}

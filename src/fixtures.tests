@@ -1,0 +1,32 @@
+// Trucks and games that several modules' tests use.
+import arrays
+import random
+import ./draft { Draft, Painter, Shelf }
+import ./game { Game }
+import ./truck { Design, Truck }
+
+// Nine equal flowers, numbered in reading order:
+//
+//   0 1 2     9 10 11
+//   3 4 5    12 13 14
+//   6 7 8    15 16 17
+pub fn square_truck() -> Truck {
+  Truck {
+    designs: arrays.filled_by(index => {
+      Design { motif: :flower, column: index % 3, row: index / 3, width: 1, height: 1 }
+    }),
+  }
+}
+
+// A game on the square truck, in which the player moves first. A shelf is red, amber, green, blue.
+pub fn square_game(player: Shelf, computer: Shelf) -> Game {
+  Game(square_truck(), player, computer, :player)
+}
+
+// A generated truck, after a random draft.
+pub fn random_game(edit rng: random.Rng) -> Game {
+  first = Painter.all[rng.below(2)]
+  var picks = Draft(draft.deal(edit rng), first)
+  while rng.choice(picks.free_pots()) is some(index) { picks.pick(index) }
+  Game(truck.generate(edit rng), picks.shelf(:player), picks.shelf(:computer), first)
+}

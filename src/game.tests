@@ -1,4 +1,5 @@
-import ./fixtures { square_game }
+import random
+import ./fixtures { random_game, square_game }
 
 fn Game.play(edit self, moves: [(Panel, Color)]) {
   for (panel, color) in moves { @paint(Move { panel, color }) }
@@ -50,4 +51,102 @@ test "you can't use your rival's paint, and a painter who can't move is passed o
   expect game.paint(Move { panel: 0, color: :blue }) fails Refusal.out_of_paint
   game.play([(0, :red), (4, :blue), (9, :red), (13, :blue), (2, :red)])
   expect game.turn == :player and not game.is_over()
+}
+
+// A slow model, written from the rules' words. It keeps only the moves, and works out the rest.
+data Stroke { painter: Painter, panel: Int, color: Color }
+data Model { truck: Truck, shelves: [Shelf; 2], strokes: List<Stroke> = [] }
+
+fn Model.coats(self, painter: Painter, color: Color) -> Int {
+  used = @strokes.count(stroke => stroke.painter == painter and stroke.color == color)
+  @shelves[Int(painter)][Int(color)] - used
+}
+
+fn Model.is_painted(self, panel: Int) -> Bool { @strokes.any(stroke => stroke.panel == panel) }
+
+fn are_neighbors(a: truck.Design, b: truck.Design) -> Bool {
+  for a_column in a.column..a.column + a.width {
+    for a_row in a.row..a.row + a.height {
+      for b_column in b.column..b.column + b.width {
+        for b_row in b.row..b.row + b.height {
+          if a != b and (a_column - b_column).abs() + (a_row - b_row).abs() == 1 { return true }
+        }
+      }
+    }
+  }
+
+  false
+}
+
+fn Model.may_paint(self, painter: Painter, panel: Int, color: Color) -> Bool {
+  if @is_painted(panel) or @coats(painter, color) == 0 { return false }
+  @strokes.all(stroke => {
+    if stroke.panel % 9 == panel % 9 { return stroke.color == color }
+    stroke.color != color
+      or not are_neighbors(@truck.designs[stroke.panel % 9], @truck.designs[panel % 9])
+  })
+}
+
+fn Model.moves(self, painter: Painter) -> List<Move> {
+  var moves = List<Move>()
+  for panel in 0..18 {
+    for color in Color.all {
+      if @may_paint(painter, panel, color) { moves.push(Move { panel, color }) }
+    }
+  }
+
+  moves
+}
+
+fn Model.stranded_count(self) -> Int {
+  moves = @moves(:player) + @moves(:computer)
+  var count = 0
+  for panel in 0..18 {
+    if not @is_painted(panel) and not moves.any(move => move.panel == panel) { count += 1 }
+  }
+
+  count
+}
+
+// Makes the move, and returns its pay less its penalties.
+fn Model.paint(edit self, painter: Painter, move: Move) -> Int {
+  rate = match @truck.designs[move.panel % 9].motif {
+    :border => 100
+    :flower => 200
+    :bird => 300
+  }
+
+  is_rivals =
+    @strokes.any(stroke => stroke.panel % 9 == move.panel % 9 and stroke.painter != painter)
+  stranded_before = @stranded_count()
+  @strokes.push(Stroke { painter, panel: move.panel, color: move.color })
+  (if is_rivals { 3 * rate } else { rate }) - 300 * (@stranded_count() - stranded_before)
+}
+
+test "whole games agree with the model on every move, refusal, turn and wage" (seed: u32) {
+  var rng = random.new(seed)
+  var game = random_game(edit rng)
+  var model = Model { truck: game.truck, shelves: game.shelves }
+  var turn = game.turn, wages = [0, 0]
+  while rng.choice(model.moves(turn)) is some(move) {
+    expect game.turn == turn and not game.is_over()
+    for panel in 0..18 {
+      for color in Color.all {
+        var tried = copy game
+        if model.may_paint(turn, panel, color) {
+          expect game.refusal(Move { panel, color }) is none
+        } else {
+          expect tried.paint(Move { panel, color }) fails _
+          expect tried == game
+        }
+      }
+    }
+
+    game.paint(move)
+    wages[Int(turn)] += model.paint(turn, move)
+    expect [game.wages(:player), game.wages(:computer)] == wages
+    if not model.moves(turn.rival()).is_empty() { turn = turn.rival() }
+  }
+
+  expect game.is_over()
 }

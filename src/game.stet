@@ -8,7 +8,7 @@ pub const penalty = 300
 pub table Job  | multiple: Int {
   opening      | 1
   own_mirror   | 1
-  rival_mirror | 3
+  rival_mirror | 2
 }
 
 // For each color, whether a panel can still take it.
@@ -17,6 +17,9 @@ pub data Coat { color: Color, painter: Painter, job: Job }
 pub type Surface = bare(options: Options) | painted(Coat) | stranded(charged_to: Painter)
 
 pub data Move { panel: Panel, color: Color }
+
+// What a move paid, and the panels that it was charged for.
+pub data Receipt { job: Job, pay: Int, stranded: List<Panel> }
 
 pub type Refusal =
   | already_painted
@@ -42,6 +45,9 @@ pub fn Game.new(truck: Truck, player: Shelf, computer: Shelf, first: Painter) ->
 
 pub fn pay(motif: Motif, job: Job) -> Int { motif.rupees * job.multiple }
 
+pub fn Receipt.charge(self) -> Int { penalty * @stranded.size }
+pub fn Receipt.net(self) -> Int { @pay - @charge() }
+
 pub fn Surface.color(self) -> Color? {
   if self is :painted(coat) { coat.color } else { none }
 }
@@ -56,6 +62,17 @@ pub fn Game.is_over(self) -> Bool { not @surfaces.any(surface => surface is :bar
 
 pub fn Game.is_legal(self, painter: Painter, move: Move) -> Bool {
   @surfaces[move.panel].allows(move.color) and @coats(painter, move.color) > 0
+}
+
+pub fn Game.legal_moves(self) -> List<Move> {
+  var moves = List<Move>()
+  for panel in 0..panel_count {
+    for color in Color.all {
+      if @is_legal(@turn, Move { panel, color }) { moves.push(Move { panel, color }) }
+    }
+  }
+
+  moves
 }
 
 fn Game.can_move(self, painter: Painter) -> Bool {
@@ -90,28 +107,36 @@ pub fn Game.refusal(self, move: Move) -> Refusal? {
   :out_of_paint
 }
 
-// What painting this panel would count as, for the painter whose turn it is.
-pub fn Game.job_at(self, panel: Panel) -> Job {
+// What it would count as, if this painter painted this panel.
+pub fn Game.job_at(self, painter: Painter, panel: Panel) -> Job {
   :painted(coat) = @surfaces[mirror(panel)] else return :opening
-  if coat.painter == @turn { :own_mirror } else { :rival_mirror }
+  if coat.painter == painter { :own_mirror } else { :rival_mirror }
 }
 
 // Makes a move for the painter whose turn it is. They move again if their rival then can't.
-pub fn Game.paint(edit self, move: Move) {
+pub fn Game.paint(edit self, move: Move) -> Receipt {
   if @refusal(move) is some(reason) { fail reason }
   painter = @turn
-  @surfaces[move.panel] = :painted(Coat { color: move.color, painter, job: @job_at(move.panel) })
+  job = @job_at(painter, move.panel)
+  @surfaces[move.panel] = :painted(Coat { color: move.color, painter, job })
   @shelves[Int(painter)][Int(move.color)] -= 1
   has_run_out = @coats(:player, move.color) == 0 and @coats(:computer, move.color) == 0
 
+  var stranded = List<Panel>()
   for panel in 0..panel_count {
     :bare(options) = @surfaces[panel] else continue
     is_blocked = has_run_out or @truck.designs_touch(panel, move.panel)
     left = narrowed(options, move.color, panel == mirror(move.panel), is_blocked)
-    @surfaces[panel] = if left.has(true) { :bare(left) } else { :stranded(painter) }
+    if left.has(true) {
+      @surfaces[panel] = :bare(left)
+    } else {
+      @surfaces[panel] = :stranded(painter)
+      stranded.push(panel)
+    }
   }
 
   if @can_move(painter.rival()) { @turn = painter.rival() }
+  Receipt { job, pay: pay(@truck.design(move.panel).motif, job), stranded }
 }
 
 // Returns a panel's options after another panel has been painted in `color`.

@@ -2,7 +2,7 @@ import random
 import ./fixtures { random_game, square_game }
 
 fn Game.play(edit self, moves: [(Panel, Color)]) {
-  for (panel, color) in moves { @paint(Move { panel, color }) }
+  for (panel, color) in moves { _ = @paint(Move { panel, color }) }
 }
 
 fn well_stocked() -> Game { square_game([9, 9, 9, 9], [9, 9, 9, 9]) }
@@ -18,12 +18,12 @@ test "a panel restricts its neighbors on both sides, and reserves its mirror" {
   expect game.refusal(Move { panel: 4, color: :red }) is none  // It only shares a corner.
 }
 
-test "a rival's mirror pays triple, and your own pays the plain rate" {
+test "a rival's mirror pays double, and your own pays the plain rate" {
   var game = well_stocked()
   game.play([(0, :red), (9, :red)])
-  expect (game.wages(:player), game.wages(:computer)) == (200, 600)
+  expect (game.wages(:player), game.wages(:computer)) == (200, 400)
   game.play([(1, :blue), (2, :red), (10, :blue)])
-  expect (game.wages(:player), game.wages(:computer)) == (600, 800)
+  expect (game.wages(:player), game.wages(:computer)) == (600, 600)
 }
 
 test "the fourth color around a design strands both of its panels, and they're charged once" {
@@ -120,7 +120,7 @@ fn Model.paint(edit self, painter: Painter, move: Move) -> Int {
     @strokes.any(stroke => stroke.panel % 9 == move.panel % 9 and stroke.painter != painter)
   stranded_before = @stranded_count()
   @strokes.push(Stroke { painter, panel: move.panel, color: move.color })
-  (if is_rivals { 3 * rate } else { rate }) - 300 * (@stranded_count() - stranded_before)
+  (if is_rivals { 2 * rate } else { rate }) - 300 * (@stranded_count() - stranded_before)
 }
 
 test "whole games agree with the model on every move, refusal, turn and wage" (seed: u32) {
@@ -142,8 +142,10 @@ test "whole games agree with the model on every move, refusal, turn and wage" (s
       }
     }
 
-    game.paint(move)
-    wages[Int(turn)] += model.paint(turn, move)
+    expect game.legal_moves() == model.moves(turn)
+    net = model.paint(turn, move)
+    expect game.paint(move).net() == net
+    wages[Int(turn)] += net
     expect [game.wages(:player), game.wages(:computer)] == wages
     if not model.moves(turn.rival()).is_empty() { turn = turn.rival() }
   }

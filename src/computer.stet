@@ -1,0 +1,85 @@
+// The computer's play. It looks ahead through each painter's remaining options, which is how it
+// finds traps: positions in which every move that's left to its rival is a costly one.
+import random
+import ./draft { Color, Painter }
+import ./game { Game, Move, pay }
+import ./truck { mirror, panel_count, side_of }
+
+// `lookahead` is how many moves it considers after its own.
+pub table Level | lookahead: Size {
+  apprentice    | 0
+  journeyman    | 2
+  ustad         | 4
+}
+
+// More than any game can pay.
+const unbounded = 1_000_000
+
+// Returns the best move for the painter whose turn it is, or none if the game is over. Chance only
+// decides between moves that are worth the same.
+pub fn choose_move(game: Game, lookahead: Size, edit rng: random.Rng) -> Move? {
+  var moves = game.legal_moves()
+  rng.shuffle(edit moves)
+  moves.max_by(move => worth(game, move, lookahead))
+}
+
+// What a legal move nets, after its penalties, plus what its painter stands to gain afterwards.
+fn worth(game: Game, move: Move, lookahead: Size) -> Int {
+  step = try_move(game, move)
+  step.net + outlook(step.game, game.turn, lookahead, -unbounded, unbounded)
+}
+
+data Step { game: Game, net: Int }
+
+fn try_move(game: Game, move: Move) -> Step {
+  var next = game
+  receipt = next.paint(move) catch _ { panic("the computer tries only legal moves") }
+  Step { game: next, net: receipt.net() }
+}
+
+// How much more than their rival a painter will earn from here, if both play their best for
+// `lookahead` moves. This is an alpha-beta search, so the result is exact only if it's between
+// `low` and `high`.
+fn outlook(game: Game, painter: Painter, lookahead: Size, low: Int, high: Int) -> Int {
+  if painter != game.turn { return -outlook(game, game.turn, lookahead, -high, -low) }
+  if lookahead == 0 or game.is_over() { return estimate(game, painter) }
+
+  var steps = game.legal_moves()
+    .filter(move => not has_near_twin(game, move))
+    .map(move => try_move(game, move))
+
+  // Trying the promising moves first lets the search skip more of the others.
+  steps.sort_by_int(step => -step.net - estimate(step.game, painter))
+
+  var best = -unbounded
+  for step in steps {
+    later = outlook(step.game, painter, lookahead - 1, max(low, best) - step.net, high - step.net)
+    best = max(best, step.net + later)
+    if best >= high { break }
+  }
+
+  best
+}
+
+// Opening a pair on the far side comes to the same as opening it on the near side.
+fn has_near_twin(game: Game, move: Move) -> Bool {
+  side_of(move.panel) is :far and game.surfaces[mirror(move.panel)] is :bare(_)
+}
+
+// A guess at the same amount where the search stops. It's discounted, so that pay in hand counts
+// for more than pay on offer.
+fn estimate(game: Game, painter: Painter) -> Int {
+  (work_on_offer(game, painter) - work_on_offer(game, painter.rival())) / 3
+}
+
+// The pay for all the panels that a painter has an option on.
+fn work_on_offer(game: Game, painter: Painter) -> Int {
+  var total = 0
+  for panel in 0..panel_count {
+    if Color.all.any(color => game.is_legal(painter, Move { panel, color })) {
+      total += pay(game.truck.design(panel).motif, game.job_at(painter, panel))
+    }
+  }
+
+  total
+}

@@ -1,0 +1,79 @@
+import random
+import ./fixtures { random_game, square_game }
+import ./truck { Panel }
+
+fn after(take game: Game, moves: [(Panel, Color)]) -> Game {
+  for (panel, color) in moves { _ = game.paint(Move { panel, color }) }
+  game
+}
+
+fn chosen(game: Game, level: Level, seed: u32) -> Move {
+  var rng = random.new(seed)
+  choose_move(game, level.lookahead, edit rng) else panic("the game isn't over")
+}
+
+test "it finishes a rival's mirror when that's safe" (seed: u32) {
+  game = after(square_game([4, 4, 0, 0], [4, 0, 4, 0]), [(0, :red)])
+  expect chosen(game, :apprentice, seed) == Move { panel: 9, color: :red }
+}
+
+test "it turns down double pay that would strand two panels" (level: Level, seed: u32) {
+  // Three mirrors wait for red, and the computer has the last coat.
+  game = after(square_game([2, 1, 0, 0], [2, 0, 0, 2]), [(0, :red), (2, :red), (6, :red)])
+  expect try_move(game, Move { panel: 9, color: :red }).net == 400 - 600
+  expect chosen(game, level, seed).color == :blue
+}
+
+test "it gives up double pay to set a trap" {
+  game = after(square_game([1, 0, 0, 2], [1, 0, 2, 2]), [(3, :blue), (5, :blue), (10, :red)])
+  expect try_move(game, Move { panel: 1, color: :red }).net == 400
+
+  // It opens a third blue pair, which leaves the player with the last blue coat and nothing else.
+  trap = try_move(game, chosen(game, each(Level.journeyman, Level.ustad), 1))
+  expect trap.net == 200 and trap.game.turn == :player
+  expect trap.game.legal_moves().all(reply => try_move(trap.game, reply).net < 0)
+}
+
+// A search with no shortcuts, which reads the wages and not the receipts.
+fn plain_lead(game: Game, painter: Painter, lookahead: Int) -> Int {
+  if lookahead == 0 or game.is_over() {
+    return game.wages(painter) - game.wages(painter.rival()) + estimate(game, painter)
+  }
+
+  leads = game.legal_moves().map(move => {
+    plain_lead(after(game, [(move.panel, move.color)]), painter, lookahead - 1)
+  })
+
+  (if game.turn == painter { leads.max() } else { leads.min() }) else panic("there's a move")
+}
+
+test "it chooses as well as a plain search does" {
+  var rng = random.new(each(0..12))
+  var game = random_game(edit rng)
+  while rng.choice(game.legal_moves()) is some(random_move) {
+    // The plain search can only afford to look far when there are few moves.
+    choices = game.legal_moves().size
+    lookahead = if choices <= 6 { 4 } else if choices <= 24 { 2 } else { rng.below(2) }
+    move = choose_move(game, lookahead, edit rng) else panic("the game isn't over")
+    expect plain_lead(after(game, [(move.panel, move.color)]), game.turn, lookahead)
+      == plain_lead(game, game.turn, lookahead + 1)
+    _ = game.paint(random_move)
+  }
+
+  expect choose_move(game, 2, edit rng) is none
+}
+
+test "even the apprentice beats random play" {
+  var wins = 0
+  for seed in 0..100 {
+    var rng = random.new(seed)
+    var game = random_game(edit rng)
+    while rng.choice(game.legal_moves()) is some(random_move) {
+      _ = game.paint(if game.turn is :player { random_move } else { chosen(game, :apprentice, 1) })
+    }
+
+    if game.wages(:computer) > game.wages(:player) { wins += 1 }
+  }
+
+  expect wins >= 75
+}

@@ -1,15 +1,16 @@
 // The computer's play. It looks ahead through each painter's remaining options, which is how it
 // finds traps: positions in which every move that's left to its rival is a costly one.
 import random
-import ./draft { Color, Painter }
+import ./draft { Color, Draft, Painter, PotIndex }
 import ./game { Game, Move, pay }
-import ./truck { mirror, panel_count, side_of }
+import ./truck { Truck, mirror, panel_count, side_of }
 
-// `lookahead` is how many moves it considers after its own.
-pub table Level | lookahead: Size {
-  apprentice    | 0
-  journeyman    | 2
-  ustad         | 4
+// `lookahead` is how many moves it considers after its own, and `rehearsals` is how many games it
+// tries with each pot. With no rehearsals, it takes the fullest pot.
+pub table Level | lookahead: Size | rehearsals: Size {
+  apprentice    | 0               | 0
+  journeyman    | 2               | 4
+  ustad         | 4               | 12
 }
 
 // More than any game can pay.
@@ -82,4 +83,41 @@ fn work_on_offer(game: Game, painter: Painter) -> Int {
   }
 
   total
+}
+
+// Returns the best pot for the painter whose pick it is, or none if the draft is over. It rehearses
+// a few quick games with each pot, so it notices when a color is worth keeping from its rival.
+pub fn choose_pot(truck: Truck, draft: Draft, level: Level, edit rng: random.Rng) -> PotIndex? {
+  painter = try draft.turn()
+  shuffled_pots(draft, edit rng).max_by(pot => {
+    var lead = 0
+    for _ in 0..level.rehearsals { lead += rehearse(truck, draft, pot, painter, edit rng) }
+    (lead, draft.pots[pot].coats)
+  })
+}
+
+fn shuffled_pots(draft: Draft, edit rng: random.Rng) -> List<PotIndex> {
+  var pots = draft.free_pots()
+  rng.shuffle(edit pots)
+  pots
+}
+
+// Takes the pot, drafts the rest from the fullest down, and plays the game with a short lookahead.
+// Returns how much more than their rival the painter earns.
+fn rehearse(
+  truck: Truck,
+  take draft: Draft,
+  pot: PotIndex,
+  painter: Painter,
+  edit rng: random.Rng,
+) -> Int {
+  var next: PotIndex? = pot
+  while next is some(index) {
+    draft.pick(index) catch _ { panic("the computer tries only free pots") }
+    next = shuffled_pots(draft, edit rng).max_by(free => draft.pots[free].coats)
+  }
+
+  var game = Game.after_draft(truck, draft)
+  while choose_move(game, 1, edit rng) is some(move) { game = try_move(game, move).game }
+  game.wages(painter) - game.wages(painter.rival())
 }

@@ -77,3 +77,19 @@ test "even the apprentice beats random play" {
 
   expect wins >= 75
 }
+
+test "it drafts only free pots, and the apprentice takes the fullest" {
+  var rng = random.new(each(0..5))
+  level = each(Level.all)
+  layout = truck.generate(edit rng)
+  var picks = Draft(draft.deal(edit rng), :computer)
+  while choose_pot(layout, picks, level, edit rng) is some(pot) {
+    if level is :apprentice {
+      expect picks.free_pots().all(other => picks.pots[other].coats <= picks.pots[pot].coats)
+    }
+
+    expect picks.pick(pot) succeeds
+  }
+
+  expect picks.turn() is none
+}

@@ -28,5 +28,5 @@ pub fn random_game(edit rng: random.Rng) -> Game {
   first = Painter.all[rng.below(2)]
   var picks = Draft(draft.deal(edit rng), first)
   while rng.choice(picks.free_pots()) is some(index) { picks.pick(index) }
-  Game(truck.generate(edit rng), picks.shelf(:player), picks.shelf(:computer), first)
+  Game.after_draft(truck.generate(edit rng), picks)
 }

@@ -1,5 +1,5 @@
 // The rules of painting: which moves are legal, what they do to other panels, and what they pay.
-import ./draft { Color, Painter, Shelf, color_count }
+import ./draft { Color, Draft, Painter, Shelf, color_count }
 import ./truck { Motif, Panel, Truck, mirror, panel_count }
 
 // What a painter is charged for each panel that they strand, in rupees.
@@ -41,6 +41,13 @@ pub fn Game.new(truck: Truck, player: Shelf, computer: Shelf, first: Painter) ->
   var options = [false; color_count]
   for index in 0..color_count { options[index] = player[index] > 0 or computer[index] > 0 }
   Game { truck, surfaces: [:bare(options); panel_count], shelves: [player, computer], turn: first }
+}
+
+// Whoever picked first also paints first.
+pub fn Game.after_draft(truck: Truck, draft: Draft) -> Game {
+  require draft.turn() is none
+
+  Game(truck, draft.shelf(:player), draft.shelf(:computer), draft.first)
 }
 
 pub fn pay(motif: Motif, job: Job) -> Int { motif.rupees * job.multiple }

@@ -44,12 +44,12 @@ pub fn Draft.new(pots: [Pot; pot_count], first: Painter) -> Draft {
   Draft { pots, owners: [none; pot_count], first }
 }
 
-// Returns who picks next, or none when every pot is taken. The picks go A, B, B, A, A, B, B, A, so
-// that picking first is worth little.
+// Returns who picks next, or none when every pot is taken. The painters simply alternate, since the
+// first pick makes up for having to paint first.
 pub fn Draft.turn(self) -> Painter? {
   taken = @owners.count(owner => owner is not none)
   if taken == pot_count { return none }
-  if taken % 4 is 0 | 3 { @first } else { @first.rival() }
+  if taken % 2 == 0 { @first } else { @first.rival() }
 }
 
 pub fn Draft.free_pots(self) -> List<PotIndex> {

@@ -9,14 +9,14 @@ test "there are two pots of each color" (seed: u32, color: Color) {
   expect dealt(seed, :player).pots.count(pot => pot.color == color) == 2
 }
 
-test "the picks snake, and each painter gets the paint of their own picks" (
+test "the picks alternate, and each painter gets the paint of their own picks" (
   seed: u32,
   first: Painter,
 ) {
   var draft = dealt(seed, first), rng = random.new(seed)
   var coats = Map<(Painter, Color), Int>()
   second = first.rival()
-  for painter in [first, second, second, first, first, second, second, first] {
+  for painter in [first, second, first, second, first, second, first, second] {
     expect draft.turn() == painter
     index = rng.choice(draft.free_pots()) else panic("a pot is left")
     draft.pick(index)

@@ -87,11 +87,11 @@ fn work_on_offer(game: Game, painter: Painter) -> Int {
 
 // Returns the best pot for the painter whose pick it is, or none if the draft is over. It rehearses
 // a few quick games with each pot, so it notices when a color is worth keeping from its rival.
-pub fn choose_pot(truck: Truck, draft: Draft, level: Level, edit rng: random.Rng) -> PotIndex? {
+pub fn choose_pot(truck: Truck, draft: Draft, rehearsals: Size, edit rng: random.Rng) -> PotIndex? {
   painter = try draft.turn()
   shuffled_pots(draft, edit rng).max_by(pot => {
     var lead = 0
-    for _ in 0..level.rehearsals { lead += rehearse(truck, draft, pot, painter, edit rng) }
+    for _ in 0..rehearsals { lead += rehearse(truck, draft, pot, painter, edit rng) }
     (lead, draft.pots[pot].coats)
   })
 }

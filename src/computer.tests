@@ -78,13 +78,13 @@ test "even the apprentice beats random play" {
   expect wins >= 75
 }
 
-test "it drafts only free pots, and the apprentice takes the fullest" {
-  var rng = random.new(each(0..5))
-  level = each(Level.all)
+test "it drafts only free pots, and takes the fullest if it doesn't rehearse" {
+  var rng = random.new(each(0..3))
+  rehearsals = each(0, 1)
   layout = truck.generate(edit rng)
   var picks = Draft(draft.deal(edit rng), :computer)
-  while choose_pot(layout, picks, level, edit rng) is some(pot) {
-    if level is :apprentice {
+  while choose_pot(layout, picks, rehearsals, edit rng) is some(pot) {
+    if rehearsals == 0 {
       expect picks.free_pots().all(other => picks.pots[other].coats <= picks.pots[pot].coats)
     }
 

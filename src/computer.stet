@@ -106,11 +106,12 @@ fn shuffled_pots(draft: Draft, edit rng: random.Rng) -> List<PotIndex> {
 // Returns how much more than their rival the painter earns.
 fn rehearse(
   truck: Truck,
-  take draft: Draft,
+  before: Draft,
   pot: PotIndex,
   painter: Painter,
   edit rng: random.Rng,
 ) -> Int {
+  var draft = copy before
   var next: PotIndex? = pot
   while next is some(index) {
     draft.pick(index) catch _ { panic("the computer tries only free pots") }

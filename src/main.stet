@@ -1,5 +1,6 @@
 import cli
 import random
+import ./picture
 import ./truck
 
 // Panels of the Truck: a coloring duel on a Karachi truck.
@@ -14,8 +15,8 @@ fn main() -> u8 {
   seed = options.seed else u32(Random.below(100_000))
   var rng = random.new(seed)
   Console.print("Truck {seed}")
-  for index, design in truck.generate(edit rng).designs {
-    Console.print("{truck.panel_name(index)} {design.motif.name}")
+  for line in picture.draw(truck.generate(edit rng), [:bare([true; 4]); 18], false) {
+    Console.print(line)
   }
 
   0

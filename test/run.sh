@@ -3,4 +3,4 @@
 set -eu
 
 "$PROGRAM" --seed 7 > out
-grep -q bird out
+grep -q "far side" out

@@ -1,0 +1,37 @@
+import random
+import ./fixtures { random_game }
+import ./game { Game, Move }
+
+test "a truck with painted, reserved, stranded and open panels" {
+  var rng = random.new(8)
+  var game = Game(truck.generate(edit rng), [9, 9, 9, 9], [9, 9, 9, 9], :player)
+  for (panel, color) in [(1, Color.red), (2, :amber), (3, :green), (17, :blue), (10, :red)] {
+    _ = game.paint(Move { panel, color })
+  }
+
+  expect draw(game.truck, game.surfaces, false).join("\n") + "\n" == expected_picture.utf8_lossy()
+}
+
+const expected_picture: [u8] = embed "../test/picture.txt"
+
+fn without_escape_codes(line: Str) -> Text {
+  var text = ""
+  for index, part in line.split('\u{1b}').list() {
+    text.add(if index == 0 { part } else { part.cut('m').1 else panic("an unfinished code") })
+  }
+
+  text.trim_end()
+}
+
+test "a picture names every panel, fits 80 columns, and says the same in color" (seed: u32) {
+  var rng = random.new(seed)
+  var game = random_game(edit rng)
+  for _ in 0..rng.below(19) {
+    if rng.choice(game.legal_moves()) is some(move) { _ = game.paint(move) }
+  }
+
+  lines = draw(game.truck, game.surfaces, false)
+  expect lines.all(line => line.size < 80)
+  expect draw(game.truck, game.surfaces, true).map(line => without_escape_codes(line)) == lines
+  for panel in 0..panel_count { expect lines.join("\n").count(truck.panel_name(panel)) == 1 }
+}

@@ -1,0 +1,33 @@
+// Reads what the player types.
+import ./draft { Color, PotIndex }
+import ./game { Move }
+import ./truck { DesignIndex, Panel, Side }
+
+pub type Command = pick(PotIndex) | paint(Move) | moves | show | help | quit
+
+// Returns none if the line isn't a command. Case and extra spaces don't matter.
+pub fn parse(line: [u8]) -> Command? {
+  text = (try line.utf8()).lower_ascii()
+  match text.words().list() {
+    [] | ["show"] => :show
+    ["moves"] => :moves
+    ["help"] | ["?"] => :help
+    ["quit"] => :quit
+    [number] => :pick(try PotIndex.of(try position(number)))
+    [panel, color] => :paint(Move { panel: try parse_panel(panel), color: try parse_color(color) })
+    else => none
+  }
+}
+
+// Players count from 1, and nothing that they count needs a second digit.
+fn position(word: Str) -> Int? {
+  if word.size == 1 and word[0] is '1'..='9' { Int(word[0] - '1') } else { none }
+}
+
+fn parse_panel(word: Str) -> Panel? {
+  side = try Side.all.first_where(side => word.get(0) == side.name[0])
+  truck.panel_at(side, try DesignIndex.of(try position(word[1..])))
+}
+
+// The start of a color's name is enough.
+fn parse_color(word: Str) -> Color? { Color.all.first_where(color => color.name.starts_with(word)) }

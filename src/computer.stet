@@ -26,16 +26,8 @@ pub fn choose_move(game: Game, lookahead: Size, edit rng: random.Rng) -> Move? {
 
 // What a legal move nets, after its penalties, plus what its painter stands to gain afterwards.
 fn worth(game: Game, move: Move, lookahead: Size) -> Int {
-  step = try_move(game, move)
-  step.net + outlook(step.game, game.turn, lookahead, -unbounded, unbounded)
-}
-
-data Step { game: Game, net: Int }
-
-fn try_move(game: Game, move: Move) -> Step {
-  var next = game
-  receipt = next.paint(move) catch _ { panic("the computer tries only legal moves") }
-  Step { game: next, net: receipt.net() }
+  step = game.preview(move)
+  step.receipt.net() + outlook(step.game, game.turn, lookahead, -unbounded, unbounded)
 }
 
 // How much more than their rival a painter will earn from here, if both play their best for
@@ -45,17 +37,17 @@ fn outlook(game: Game, painter: Painter, lookahead: Size, low: Int, high: Int) -
   if painter != game.turn { return -outlook(game, game.turn, lookahead, -high, -low) }
   if lookahead == 0 or game.is_over() { return estimate(game, painter) }
 
-  var steps = game.legal_moves()
-    .filter(move => not has_near_twin(game, move))
-    .map(move => try_move(game, move))
+  var steps =
+    game.legal_moves().filter(move => not has_near_twin(game, move)).map(move => game.preview(move))
 
   // Trying the promising moves first lets the search skip more of the others.
-  steps.sort_by_int(step => -step.net - estimate(step.game, painter))
+  steps.sort_by_int(step => -step.receipt.net() - estimate(step.game, painter))
 
   var best = -unbounded
   for step in steps {
-    later = outlook(step.game, painter, lookahead - 1, max(low, best) - step.net, high - step.net)
-    best = max(best, step.net + later)
+    net = step.receipt.net()
+    later = outlook(step.game, painter, lookahead - 1, max(low, best) - net, high - net)
+    best = max(best, net + later)
     if best >= high { break }
   }
 
@@ -119,6 +111,6 @@ fn rehearse(
   }
 
   var game = Game.after_draft(truck, draft)
-  while choose_move(game, 1, edit rng) is some(move) { game = try_move(game, move).game }
+  while choose_move(game, 1, edit rng) is some(move) { game = game.preview(move).game }
   game.wages(painter) - game.wages(painter.rival())
 }

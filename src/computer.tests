@@ -1,11 +1,5 @@
 import random
-import ./fixtures { random_game, square_game }
-import ./truck { Panel }
-
-fn after(take game: Game, moves: [(Panel, Color)]) -> Game {
-  for (panel, color) in moves { _ = game.paint(Move { panel, color }) }
-  game
-}
+import ./fixtures { after, random_game, square_game }
 
 fn chosen(game: Game, level: Level, seed: u32) -> Move {
   var rng = random.new(seed)
@@ -20,18 +14,18 @@ test "it finishes a rival's mirror when that's safe" (seed: u32) {
 test "it turns down double pay that would strand two panels" (level: Level, seed: u32) {
   // Three mirrors wait for red, and the computer has the last coat.
   game = after(square_game([2, 1, 0, 0], [2, 0, 0, 2]), [(0, :red), (2, :red), (6, :red)])
-  expect try_move(game, Move { panel: 9, color: :red }).net == 400 - 600
+  expect game.preview(Move { panel: 9, color: :red }).receipt.net() == 400 - 600
   expect chosen(game, level, seed).color == :blue
 }
 
 test "it gives up double pay to set a trap" {
   game = after(square_game([1, 0, 0, 2], [1, 0, 2, 2]), [(3, :blue), (5, :blue), (10, :red)])
-  expect try_move(game, Move { panel: 1, color: :red }).net == 400
+  expect game.preview(Move { panel: 1, color: :red }).receipt.net() == 400
 
   // It opens a third blue pair, which leaves the player with the last blue coat and nothing else.
-  trap = try_move(game, chosen(game, each(Level.journeyman, Level.ustad), 1))
-  expect trap.net == 200 and trap.game.turn == :player
-  expect trap.game.legal_moves().all(reply => try_move(trap.game, reply).net < 0)
+  trap = game.preview(chosen(game, each(Level.journeyman, Level.ustad), 1))
+  expect trap.receipt.net() == 200 and trap.game.turn == :player
+  expect trap.game.legal_moves().all(reply => trap.game.preview(reply).receipt.net() < 0)
 }
 
 // A search with no shortcuts, which reads the wages and not the receipts.

@@ -1,9 +1,9 @@
 // Trucks and games that several modules' tests use.
 import arrays
 import random
-import ./draft { Draft, Painter, Shelf }
-import ./game { Game }
-import ./truck { Design, Truck }
+import ./draft { Color, Draft, Painter, Shelf }
+import ./game { Game, Move }
+import ./truck { Design, Panel, Truck }
 
 // Nine equal flowers, numbered in reading order:
 //
@@ -29,4 +29,10 @@ pub fn random_game(edit rng: random.Rng) -> Game {
   var picks = Draft(draft.deal(edit rng), first)
   while rng.choice(picks.free_pots()) is some(index) { picks.pick(index) }
   Game.after_draft(truck.generate(edit rng), picks)
+}
+
+pub fn after(start: Game, moves: [(Panel, Color)]) -> Game {
+  var game = start
+  for (panel, color) in moves { _ = game.paint(Move { panel, color }) }
+  game
 }

@@ -146,6 +146,17 @@ pub fn Game.paint(edit self, move: Move) -> Receipt {
   Receipt { job, pay: pay(@truck.design(move.panel).motif, job), stranded }
 }
 
+pub data Preview { game: Game, receipt: Receipt }
+
+// Returns what a legal move would lead to, without making it.
+pub fn Game.preview(self, move: Move) -> Preview {
+  require @is_legal(@turn, move)
+
+  var game = self
+  receipt = game.paint(move) catch _ { panic("a legal move isn't refused") }
+  Preview { game, receipt }
+}
+
 // Returns a panel's options after another panel has been painted in `color`.
 fn narrowed(options: Options, color: Color, is_reserved: Bool, is_blocked: Bool) -> Options {
   var left = if is_reserved { [false; color_count] } else { options }

@@ -15,6 +15,10 @@ pub table Job  | multiple: Int {
 pub type Options = [Bool; color_count]
 pub data Coat { color: Color, painter: Painter, job: Job }
 pub type Surface = bare(options: Options) | painted(Coat) | stranded(charged_to: Painter)
+pub type Surfaces = [Surface; panel_count]
+
+// The truck during the draft, when any color is possible anywhere.
+pub const unpainted: Surfaces = [:bare([true; color_count]); panel_count]
 
 pub data Move { panel: Panel, color: Color }
 
@@ -30,7 +34,7 @@ pub type Refusal =
 
 pub type Game {
   pub readonly truck: Truck,
-  pub readonly surfaces: [Surface; panel_count],
+  pub readonly surfaces: Surfaces,
   pub readonly shelves: [Shelf; 2],
   pub readonly turn: Painter,
 }

@@ -1,22 +1,138 @@
+// Runs one game, a line at a time. This is the only module that reads or prints.
 import cli
+import io
 import random
+import terminal
+import ./commands { Command }
+import ./computer { Level }
+import ./draft { Draft, Painter, PotIndex }
+import ./game { Game, Move }
+import ./messages
 import ./picture
-import ./truck
+import ./truck { Truck }
 
 // Panels of the Truck: a coloring duel on a Karachi truck.
 data Options {
-  seed: u32?,  // the number of the truck to paint
+  seed: u32?,                  // which truck and pots to play with (random if left out)
+  level: Level = :journeyman,  // how well the computer plays
+  second: Bool,                // let the computer pick and paint first
 }
 
-Options is cli.Cli { seed as "--seed N" }
+Options is cli.Cli { seed as "--seed N", level as "--level" }
+
+// The player quit, or their input ended.
+type WalkedOut {}
+
+unique type Session { input: io.Reader, rng: random.Rng, level: Level, in_color: Bool }
+
+fn Session.ask(edit self, prompt: Str) -> Command? {
+  Console.print(prompt)
+  line = @input.read_line() else fail WalkedOut {}
+  commands.parse(line)
+}
+
+fn Session.show_truck(self, layout: Truck, surfaces: game.Surfaces) {
+  Console.print("")
+  for line in picture.draw(layout, surfaces, @in_color) { Console.print(line) }
+}
+
+fn Session.run_draft(edit self, layout: Truck, edit picks: Draft) {
+  while picks.turn() is some(painter) {
+    pot = match painter {
+      :player => @ask_for_pot(layout, picks)
+      :computer => computer.choose_pot(layout, picks, @level.rehearsals, edit @rng)
+        else panic("the draft isn't over")
+    }
+
+    picks.pick(pot) catch _ { panic("only a free pot is chosen") }
+    Console.print(messages.pot_picked(picks, painter, pot))
+  }
+}
+
+fn Session.ask_for_pot(edit self, layout: Truck, picks: Draft) -> PotIndex {
+  Console.print("\n{messages.pots(picks)}")
+  loop {
+    match @ask("Pick a pot by its number. Each coat paints one panel.") {
+      some(:pick(pot)) if picks.owners[pot] is none => return pot
+      some(:pick(pot)) => Console.print("Pot {pot + 1} is taken.")
+      some(:paint(_)) => Console.print("Painting starts when all the pots are taken.")
+      some(:moves) => Console.print(messages.pots(picks))
+      some(:show) => {
+        @show_truck(layout, game.unpainted)
+        Console.print(messages.pots(picks))
+      }
+      some(:help) => Console.print(messages.rules())
+      some(:quit) => fail WalkedOut {}
+      none => Console.print("That isn't a pot's number. Type help for the rules.")
+    }
+  }
+}
+
+fn Session.run_painting(edit self, edit game: Game) {
+  while not game.is_over() {
+    painter = game.turn
+    move = match painter {
+      :player => @ask_for_move(game)
+      :computer => computer.choose_move(game, @level.lookahead, edit @rng)
+        else panic("the painter whose turn it is has a move")
+    }
+
+    receipt = game.paint(move) catch _ { panic("only a legal move is chosen") }
+    Console.print(messages.move_made(game, painter, move, receipt))
+    if game.turn == painter and not game.is_over() {
+      Console.print(messages.passed_over(painter.rival()))
+    }
+  }
+}
+
+fn Session.show_game(self, game: Game) {
+  @show_truck(game.truck, game.surfaces)
+  Console.print(messages.standings(game))
+}
+
+fn Session.ask_for_move(edit self, game: Game) -> Move {
+  @show_game(game)
+  loop {
+    match @ask("Your move? Type a panel and a color, or moves, help or quit.") {
+      some(:paint(move)) => {
+        reason = game.refusal(move) else return move
+        Console.print(messages.move_refused(move, reason))
+      }
+      some(:moves) => Console.print(messages.legal_moves(game))
+      some(:show) => @show_game(game)
+      some(:help) => Console.print(messages.rules())
+      some(:quit) => fail WalkedOut {}
+      some(:pick(_)) | none => Console.print("That isn't a move. One looks like N3 red.")
+    }
+  }
+}
+
+fn play(options: Options) {
+  seed = options.seed else u32(Random.below(100_000))
+  var rng = random.new(seed)
+  layout = truck.generate(edit rng)
+  var picks = Draft(draft.deal(edit rng), if options.second { :computer } else { :player })
+  in_color = terminal.palette(:output) is not (:plain | :no_color)
+  var session = Session { input: io.stdin(), rng, level: options.level, in_color }
+
+  Console.print("PANELS OF THE TRUCK - truck {seed}, against the {options.level.name}\n")
+  Console.print(messages.rules())
+  session.show_truck(layout, game.unpainted)
+  session.run_draft(layout, edit picks)
+
+  var duel = Game.after_draft(layout, picks)
+  session.run_painting(edit duel)
+  session.show_truck(layout, duel.surfaces)
+  Console.print("\n{messages.payslip(duel)}")
+}
 
 fn main() -> u8 {
   options = cli.read<Options>("panels") catch e { return cli.report(e) }
-  seed = options.seed else u32(Random.below(100_000))
-  var rng = random.new(seed)
-  Console.print("Truck {seed}")
-  for line in picture.draw(truck.generate(edit rng), [:bare([true; 4]); 18], false) {
-    Console.print(line)
+  play(options) catch e {
+    match e {
+      WalkedOut(_) => Console.print("You leave the truck unfinished. Khuda hafiz!")
+      io.Error(reason) => return io.report(1, "panels: {reason}")
+    }
   }
 
   0

@@ -87,6 +87,8 @@ pub fn move_made(game: Game, painter: Painter, move: Move, receipt: Receipt) -> 
   "{line}\n  That strands {names}! {subject(painter)} {verb(painter, "pay")} {rupees(receipt.charge())}."
 }
 
+pub fn passed_over(painter: Painter) -> Text { "{subject(painter)} can't paint anything now." }
+
 pub fn move_refused(move: Move, reason: Refusal) -> Text {
   panel = panel_name(move.panel)
   match reason {

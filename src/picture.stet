@@ -1,6 +1,6 @@
 // Draws both sides of the truck, tail to tail, within 80 columns.
 import ./draft { Color }
-import ./game { Options, Surface }
+import ./game { Options, Surfaces }
 import ./truck { Design, Panel, Side, Truck, mirror, panel_count }
 
 const picture_width = 79
@@ -44,7 +44,7 @@ data Cell { char: Char, ink: Ink }
 type Canvas { rows: [[Cell; picture_width]; picture_height] }
 
 // Returns the picture's lines. Color adds nothing that the letters don't say.
-pub fn draw(truck: Truck, surfaces: [Surface; panel_count], in_color: Bool) -> List<Text> {
+pub fn draw(truck: Truck, surfaces: Surfaces, in_color: Bool) -> List<Text> {
   var canvas = Canvas { rows: [[Cell { char: ' ', ink: :plain }; picture_width]; picture_height] }
   for side in Side.all {
     for y, line in chassis { canvas.put_art(side, 0, y, line, :trim) }
@@ -55,7 +55,7 @@ pub fn draw(truck: Truck, surfaces: [Surface; panel_count], in_color: Bool) -> L
   canvas.rows.map(row => row_text(row, in_color))
 }
 
-fn Canvas.put_panel(edit self, panel: Panel, design: Design, surfaces: [Surface; panel_count]) {
+fn Canvas.put_panel(edit self, panel: Panel, design: Design, surfaces: Surfaces) {
   side = truck.side_of(panel)
   x = body_x + design.column * cell_width + 1
   y = body_y + design.row * cell_height + 1

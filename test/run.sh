@@ -1,6 +1,26 @@
 #!/bin/sh
-# Runs the built program, $PROGRAM, in an empty folder.
 set -eu
+# Plays whole games against the built program, $PROGRAM, at every level.
 
-"$PROGRAM" --seed 7 > out
-grep -q "far side" out
+# Tries every pot and then every move, which is enough to finish any game.
+{
+  seq 1 8
+  for number in $(seq 1 9); do
+    for side in N F; do
+      for color in red amber green blue; do echo "$side$number $color"; done
+    done
+  done
+} > moves
+
+for level in apprentice journeyman ustad; do
+  for seed in 0 8 4294967295; do
+    "$PROGRAM" --level "$level" --seed "$seed" < moves > out
+    grep -q '^Total ' out || { echo "$level, truck $seed: the game didn't end"; exit 1; }
+    if grep '.\{81\}' out; then echo "a line is wider than 80 columns"; exit 1; fi
+  done
+done
+
+# A 20 MB line is just another mistake.
+{ head -c 20000000 /dev/zero; echo; cat moves; } | "$PROGRAM" --seed 1 > out
+grep -q "That isn't a pot's number" out
+grep -q '^Total ' out

@@ -13,7 +13,7 @@ pub table Job  | multiple: Int {
 
 // For each color, whether a panel can still take it.
 pub type Options = [Bool; color_count]
-pub data Coat { color: Color, painter: Painter, job: Job }
+pub data Coat { color: Color, painter: Painter, job: Job, pay: Int }
 pub type Surface = bare(options: Options) | painted(Coat) | stranded(charged_to: Painter)
 pub type Surfaces = [Surface; panel_count]
 
@@ -37,6 +37,43 @@ pub type Game {
   pub readonly surfaces: Surfaces,
   pub readonly shelves: [Shelf; 2],
   pub readonly turn: Painter,
+}
+  // Touching panels never share a color.
+  claim every a in 0..panel_count, b in 0..panel_count {
+    if @truck.designs_touch(a, b) and @surfaces[a].color() is some(color) {
+      @surfaces[b].color() != color
+    }
+  }
+  // Painted mirror panels always do.
+  claim every panel in 0..panel_count {
+    if @surfaces[panel] is :painted(coat) and @surfaces[mirror(panel)] is :painted(other) {
+      coat.color == other.color
+    }
+  }
+  // The options that are tracked are exactly the possible colors, and a stranded panel has none.
+  claim every panel in 0..panel_count, color: Color {
+    if @surfaces[panel] is not :painted(_) {
+      @surfaces[panel].allows(color) == is_possible(@truck, @surfaces, @shelves, panel, color)
+    }
+  }
+  // A panel with no options is marked as stranded.
+  claim every surface in @surfaces {
+    if surface is :bare(options) { options.has(true) }
+  }
+
+// What it means for an unpainted panel to be able to take a color.
+spec fn is_possible(
+  truck: Truck,
+  surfaces: Surfaces,
+  shelves: [Shelf; 2],
+  panel: Panel,
+  color: Color,
+) -> Bool {
+  (shelves[0][Int(color)] > 0 or shelves[1][Int(color)] > 0)
+    and (if surfaces[mirror(panel)] is :painted(coat) { coat.color == color } else { true })
+    and every other in 0..panel_count {
+      if truck.designs_touch(panel, other) { surfaces[other].color() != color }
+    }
 }
 
 pub fn Game.new(truck: Truck, player: Shelf, computer: Shelf, first: Painter) -> Game {
@@ -86,18 +123,14 @@ pub fn Game.legal_moves(self) -> List<Move> {
   moves
 }
 
-fn Game.can_move(self, painter: Painter) -> Bool {
-  for panel in 0..panel_count {
-    for color in Color.all {
-      if @is_legal(painter, Move { panel, color }) { return true }
-    }
-  }
-
-  false
+fn can_move(surfaces: Surfaces, shelf: Shelf) -> Bool {
+  surfaces.any(surface => Color.all.any(color => surface.allows(color) and shelf[Int(color)] > 0))
 }
 
 // Says why the painter whose turn it is can't make this move, or returns none if they can.
 pub fn Game.refusal(self, move: Move) -> Refusal? {
+  claim (result is none) == @is_legal(@turn, move)
+
   if @is_legal(@turn, move) { return none }
   match @surfaces[move.panel] {
     :painted(_) => return :already_painted
@@ -126,28 +159,132 @@ pub fn Game.job_at(self, painter: Painter, panel: Panel) -> Job {
 
 // Makes a move for the painter whose turn it is. They move again if their rival then can't.
 pub fn Game.paint(edit self, move: Move) -> Receipt {
-  if @refusal(move) is some(reason) { fail reason }
-  painter = @turn
-  job = @job_at(painter, move.panel)
-  @surfaces[move.panel] = :painted(Coat { color: move.color, painter, job })
-  @shelves[Int(painter)][Int(move.color)] -= 1
-  has_run_out = @coats(:player, move.color) == 0 and @coats(:computer, move.color) == 0
+  // A move is refused only if it breaks a rule, and then nothing changes.
+  claim succeeds
+    == ((old @surfaces)[move.panel] is not :painted(_)
+      and is_possible(@truck, old @surfaces, old @shelves, move.panel, move.color)
+      and (old self).coats(old @turn, move.color) > 0)
+  claim if fails { identical(self, old self) }
+  claim @truck == old @truck
 
-  var stranded = List<Panel>()
-  for panel in 0..panel_count {
-    :bare(options) = @surfaces[panel] else continue
-    is_blocked = has_run_out or @truck.designs_touch(panel, move.panel)
-    left = narrowed(options, move.color, panel == mirror(move.panel), is_blocked)
-    if left.has(true) {
-      @surfaces[panel] = :bare(left)
-    } else {
-      @surfaces[panel] = :stranded(painter)
-      stranded.push(panel)
+  // It paints that panel and no other, with one of the painter's own coats.
+  claim if succeeds {
+    @surfaces[move.panel]
+      == :painted(Coat { color: move.color, painter: old @turn, job: result.job, pay: result.pay })
+  }
+
+  claim every panel in 0..panel_count {
+    if panel != move.panel { @surfaces[panel].color() == (old @surfaces)[panel].color() }
+  }
+
+  claim every painter: Painter, color: Color {
+    used = if succeeds and painter == old @turn and color == move.color { 1 } else { 0 }
+    @coats(painter, color) == (old self).coats(painter, color) - used
+  }
+
+  // A panel that's painted or stranded stays as it is, so it's never paid or charged again.
+  claim every panel in 0..panel_count {
+    if (old @surfaces)[panel] is not :bare(_) { @surfaces[panel] == (old @surfaces)[panel] }
+  }
+
+  // The receipt lists each panel that lost its last option, once, and they're charged to the mover.
+  claim if succeeds {
+    every panel in 0..panel_count {
+      is_lost = (old @surfaces)[panel] is :bare(_) and @surfaces[panel] is :stranded(_)
+      result.stranded.count(each => each == panel) == (if is_lost { 1 } else { 0 })
+        and (if is_lost { @surfaces[panel] == :stranded(old @turn) })
     }
   }
 
-  if @can_move(painter.rival()) { @turn = painter.rival() }
-  Receipt { job, pay: pay(@truck.design(move.panel).motif, job), stranded }
+  // The mover earns the panel's rate, doubled for a rival's mirror, less Rs 300 for each of those.
+  claim if succeeds {
+    is_rivals = (old @surfaces)[mirror(move.panel)] is :painted(coat) and coat.painter != old @turn
+    result.pay == @truck.design(move.panel).motif.rupees * (if is_rivals { 2 } else { 1 })
+  }
+
+  claim if succeeds {
+    every painter: Painter {
+      gain = if painter == old @turn { result.pay - 300 * result.stranded.size } else { 0 }
+      @wages(painter) == (old self).wages(painter) + gain
+    }
+  }
+
+  prove if @surfaces[move.panel] is not :painted(_) {
+    @surfaces[move.panel].allows(move.color)
+      == is_possible(@truck, @surfaces, @shelves, move.panel, move.color)
+  }
+
+  if @refusal(move) is some(reason) { fail reason }
+  prove is_possible(@truck, @surfaces, @shelves, move.panel, move.color)
+  painter = @turn
+  job = @job_at(painter, move.panel)
+  coat = Coat { color: move.color, painter, job, pay: pay(@truck.design(move.panel).motif, job) }
+  @surfaces[move.panel] = :painted(coat)
+  @shelves[Int(painter)][Int(move.color)] -= 1
+  has_run_out = @shelves.all(shelf => shelf[Int(move.color)] == 0)
+  stranded = restrict_panels(edit @surfaces, @truck, Stroke { move, painter, has_run_out })
+  prove every panel in 0..panel_count {
+    @surfaces[panel].color()
+      == if panel == move.panel { move.color } else { (old @surfaces)[panel].color() }
+  }
+
+  if can_move(@surfaces, @shelves[Int(painter.rival())]) { @turn = painter.rival() }
+  Receipt { job, pay: coat.pay, stranded }
+}
+
+// A move that has just been made. `has_run_out` says that it used the last coat of its color.
+data Stroke { move: Move, painter: Painter, has_run_out: Bool }
+
+// Takes away the options that a stroke rules out, and returns the panels that this strands.
+fn restrict_panels(edit surfaces: Surfaces, truck: Truck, stroke: Stroke) -> List<Panel> {
+  claim every panel in 0..panel_count {
+    surfaces[panel] == restricted((old surfaces)[panel], panel, truck, stroke)
+  }
+
+  claim every panel in 0..panel_count {
+    is_lost = (old surfaces)[panel] is :bare(_) and surfaces[panel] is :stranded(_)
+    result.count(each => each == panel) == (if is_lost { 1 } else { 0 })
+  }
+
+  claim every painter: Painter {
+    charge = if painter == stroke.painter { penalty * result.size } else { 0 }
+    surfaces.sum(surface => surface.earnings(painter))
+      == (old surfaces).sum(surface => surface.earnings(painter)) - charge
+  }
+
+  var stranded = List<Panel>()
+  for panel in 0..panel_count {
+    invariant every done in 0..panel {
+      surfaces[done] == restricted((old surfaces)[done], done, truck, stroke)
+    }
+
+    invariant every later in panel..panel_count { surfaces[later] == (old surfaces)[later] }
+    invariant every other in 0..panel_count {
+      is_lost = (old surfaces)[other] is :bare(_) and surfaces[other] is :stranded(_)
+      stranded.count(each => each == other) == (if is_lost { 1 } else { 0 })
+    }
+
+    invariant every painter: Painter {
+      charge = if painter == stroke.painter { penalty * stranded.size } else { 0 }
+      surfaces.sum(surface => surface.earnings(painter))
+        == (old surfaces).sum(surface => surface.earnings(painter)) - charge
+    }
+
+    if surfaces[panel] is not :bare(_) { continue }
+    surfaces[panel] = restricted(surfaces[panel], panel, truck, stroke)
+    if surfaces[panel] is :stranded(_) { stranded.push(panel) }
+  }
+
+  stranded
+}
+
+fn restricted(surface: Surface, panel: Panel, truck: Truck, stroke: Stroke) -> Surface {
+  :bare(options) = surface else return surface
+  color = Int(stroke.move.color)
+  is_blocked = stroke.has_run_out or truck.designs_touch(panel, stroke.move.panel)
+  var left = if panel == mirror(stroke.move.panel) { [false; color_count] } else { options }
+  left[color] = options[color] and not is_blocked
+  if left.has(true) { :bare(left) } else { :stranded(stroke.painter) }
 }
 
 pub data Preview { game: Game, receipt: Receipt }
@@ -161,17 +298,10 @@ pub fn Game.preview(self, move: Move) -> Preview {
   Preview { game, receipt }
 }
 
-// Returns a panel's options after another panel has been painted in `color`.
-fn narrowed(options: Options, color: Color, is_reserved: Bool, is_blocked: Bool) -> Options {
-  var left = if is_reserved { [false; color_count] } else { options }
-  left[Int(color)] = options[Int(color)] and not is_blocked
-  left
-}
-
-// What this panel adds to a painter's wages. It's negative for a panel that they stranded.
-pub fn Game.earnings(self, painter: Painter, panel: Panel) -> Int {
-  match @surfaces[panel] {
-    :painted(coat) if coat.painter == painter => pay(@truck.design(panel).motif, coat.job)
+// What a panel adds to a painter's wages. It's negative for a panel that they stranded.
+pub fn Surface.earnings(self, painter: Painter) -> Int {
+  match self {
+    :painted(coat) if coat.painter == painter => coat.pay
     :stranded(charged_to) if charged_to == painter => -penalty
     else => 0
   }
@@ -179,7 +309,5 @@ pub fn Game.earnings(self, painter: Painter, panel: Panel) -> Int {
 
 // Wages are read off the truck, so they can't disagree with it.
 pub fn Game.wages(self, painter: Painter) -> Int {
-  var total = 0
-  for panel in 0..panel_count { total += @earnings(painter, panel) }
-  total
+  @surfaces.sum(surface => surface.earnings(painter))
 }

@@ -54,15 +54,15 @@ test "you can't use your rival's paint, and a painter who can't move is passed o
 }
 
 // A slow model, written from the rules' words. It keeps only the moves, and works out the rest.
-data Stroke { painter: Painter, panel: Int, color: Color }
-data Model { truck: Truck, shelves: [Shelf; 2], strokes: List<Stroke> = [] }
+data Entry { painter: Painter, panel: Int, color: Color }
+data Model { truck: Truck, shelves: [Shelf; 2], history: List<Entry> = [] }
 
 fn Model.coats(self, painter: Painter, color: Color) -> Int {
-  used = @strokes.count(stroke => stroke.painter == painter and stroke.color == color)
+  used = @history.count(entry => entry.painter == painter and entry.color == color)
   @shelves[Int(painter)][Int(color)] - used
 }
 
-fn Model.is_painted(self, panel: Int) -> Bool { @strokes.any(stroke => stroke.panel == panel) }
+fn Model.is_painted(self, panel: Int) -> Bool { @history.any(entry => entry.panel == panel) }
 
 fn are_neighbors(a: truck.Design, b: truck.Design) -> Bool {
   for a_column in a.column..a.column + a.width {
@@ -80,10 +80,10 @@ fn are_neighbors(a: truck.Design, b: truck.Design) -> Bool {
 
 fn Model.may_paint(self, painter: Painter, panel: Int, color: Color) -> Bool {
   if @is_painted(panel) or @coats(painter, color) == 0 { return false }
-  @strokes.all(stroke => {
-    if stroke.panel % 9 == panel % 9 { return stroke.color == color }
-    stroke.color != color
-      or not are_neighbors(@truck.designs[stroke.panel % 9], @truck.designs[panel % 9])
+  @history.all(entry => {
+    if entry.panel % 9 == panel % 9 { return entry.color == color }
+    entry.color != color
+      or not are_neighbors(@truck.designs[entry.panel % 9], @truck.designs[panel % 9])
   })
 }
 
@@ -116,10 +116,9 @@ fn Model.paint(edit self, painter: Painter, move: Move) -> Int {
     :bird => 300
   }
 
-  is_rivals =
-    @strokes.any(stroke => stroke.panel % 9 == move.panel % 9 and stroke.painter != painter)
+  is_rivals = @history.any(entry => entry.panel % 9 == move.panel % 9 and entry.painter != painter)
   stranded_before = @stranded_count()
-  @strokes.push(Stroke { painter, panel: move.panel, color: move.color })
+  @history.push(Entry { painter, panel: move.panel, color: move.color })
   (if is_rivals { 2 * rate } else { rate }) - 300 * (@stranded_count() - stranded_before)
 }
 

@@ -140,14 +140,9 @@ fn payslip_row(title: Str, cell: fn(Painter) -> Text) -> Text {
 }
 
 fn pay_for(game: Game, painter: Painter, job: Job) -> Int {
-  var total = 0
-  for panel in 0..panel_count {
-    if game.surfaces[panel] is :painted(coat) and coat.job == job {
-      total += game.earnings(painter, panel)
-    }
-  }
-
-  total
+  game.surfaces
+    .filter(surface => surface is :painted(coat) and coat.job == job)
+    .sum(surface => surface.earnings(painter))
 }
 
 fn verdict(lead: Int) -> Text {

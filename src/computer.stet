@@ -19,6 +19,16 @@ const unbounded = 1_000_000
 // Returns the best move for the painter whose turn it is, or none if the game is over. Chance only
 // decides between moves that are worth the same.
 pub fn choose_move(game: Game, lookahead: Size, edit rng: random.Rng) -> Move? {
+  claim (result is none) == game.is_over()
+  claim if result is some(chosen) { game.is_legal(game.turn, chosen) }
+  claim if result is some(chosen) {
+    every other: Move {
+      if game.is_legal(game.turn, other) {
+        worth(game, other, lookahead) <= worth(game, chosen, lookahead)
+      }
+    }
+  }
+
   var moves = game.legal_moves()
   rng.shuffle(edit moves)
   moves.max_by(move => worth(game, move, lookahead))
@@ -26,6 +36,17 @@ pub fn choose_move(game: Game, lookahead: Size, edit rng: random.Rng) -> Move? {
 
 // What a legal move nets, after its penalties, plus what its painter stands to gain afterwards.
 fn worth(game: Game, move: Move, lookahead: Size) -> Int {
+  require game.is_legal(game.turn, move)
+
+  // The search counts exactly what the move does to its painter's wages, which includes penalties.
+  claim {
+    next = game.preview(move).game
+    result
+      == next.wages(game.turn)
+        - game.wages(game.turn)
+        + outlook(next, game.turn, lookahead, -unbounded, unbounded)
+  }
+
   step = game.preview(move)
   step.receipt.net() + outlook(step.game, game.turn, lookahead, -unbounded, unbounded)
 }

@@ -60,6 +60,20 @@ pub type Game {
   claim every surface in @surfaces {
     if surface is :bare(options) { options.has(true) }
   }
+  // While a panel is bare, the painter whose turn it is has a move.
+  claim every panel in 0..panel_count {
+    if @surfaces[panel] is :bare(_) { has_move(@surfaces, @shelves[Int(@turn)]) }
+  }
+
+spec fn has_move(surfaces: Surfaces, shelf: Shelf) -> Bool {
+  any panel in 0..panel_count, color: Color {
+    surfaces[panel].allows(color) and shelf[Int(color)] > 0
+  }
+}
+
+spec fn is_stocked(shelves: [Shelf; 2], color: Color) -> Bool {
+  shelves[0][Int(color)] > 0 or shelves[1][Int(color)] > 0
+}
 
 // What it means for an unpainted panel to be able to take a color.
 spec fn is_possible(
@@ -69,7 +83,7 @@ spec fn is_possible(
   panel: Panel,
   color: Color,
 ) -> Bool {
-  (shelves[0][Int(color)] > 0 or shelves[1][Int(color)] > 0)
+  is_stocked(shelves, color)
     and (if surfaces[mirror(panel)] is :painted(coat) { coat.color == color } else { true })
     and every other in 0..panel_count {
       if truck.designs_touch(panel, other) { surfaces[other].color() != color }
@@ -113,17 +127,37 @@ pub fn Game.is_legal(self, painter: Painter, move: Move) -> Bool {
 }
 
 pub fn Game.legal_moves(self) -> List<Move> {
+  claim every move: Move { result.has(move) == @is_legal(@turn, move) }
+  claim result.is_empty() == @is_over()
+
   var moves = List<Move>()
   for panel in 0..panel_count {
-    for color in Color.all {
+    invariant every move: Move {
+      moves.has(move) == (move.panel < panel and @is_legal(@turn, move))
+    }
+
+    for index, color in Color.all {
+      invariant every move: Move {
+        is_tried = move.panel < panel or (move.panel == panel and Int(move.color) < index)
+        moves.has(move) == (is_tried and @is_legal(@turn, move))
+      }
+
       if @is_legal(@turn, Move { panel, color }) { moves.push(Move { panel, color }) }
     }
   }
 
+  prove every panel in 0..panel_count, color: Color {
+    moves.has(Move { panel, color })
+      == (@surfaces[panel].allows(color) and @shelves[Int(@turn)][Int(color)] > 0)
+  }
+
+  prove if moves.is_empty() { not has_move(@surfaces, @shelves[Int(@turn)]) }
   moves
 }
 
 fn can_move(surfaces: Surfaces, shelf: Shelf) -> Bool {
+  claim result == has_move(surfaces, shelf)
+
   surfaces.any(surface => Color.all.any(color => surface.allows(color) and shelf[Int(color)] > 0))
 }
 
@@ -222,14 +256,100 @@ pub fn Game.paint(edit self, move: Move) -> Receipt {
   @surfaces[move.panel] = :painted(coat)
   @shelves[Int(painter)][Int(move.color)] -= 1
   has_run_out = @shelves.all(shelf => shelf[Int(move.color)] == 0)
-  stranded = restrict_panels(edit @surfaces, @truck, Stroke { move, painter, has_run_out })
+  stroke = Stroke { move, painter, has_run_out }
+  stranded = restrict_panels(edit @surfaces, @truck, stroke)
   prove every panel in 0..panel_count {
     @surfaces[panel].color()
       == if panel == move.panel { move.color } else { (old @surfaces)[panel].color() }
   }
 
+  prove every panel in 0..panel_count, color: Color {
+    is_possible(@truck, @surfaces, @shelves, panel, color)
+      == (is_possible(@truck, old @surfaces, old @shelves, panel, color)
+        and not rules_out(@truck, stroke, panel, color))
+  } by {
+    possible_after(@truck, old @surfaces, old @shelves, @surfaces, @shelves, stroke, panel, color)
+  }
+
+  prove every panel in 0..panel_count, color: Color {
+    if panel != move.panel {
+      @surfaces[panel].allows(color)
+        == ((old @surfaces)[panel].allows(color) and not rules_out(@truck, stroke, panel, color))
+    }
+  }
+
+  prove every panel in 0..panel_count, color: Color {
+    if @surfaces[panel] is not :painted(_) {
+      @surfaces[panel].allows(color) == is_possible(@truck, @surfaces, @shelves, panel, color)
+    }
+  }
+
+  prove every panel in 0..panel_count {
+    if @surfaces[panel] is :bare(options) { options.has(true) }
+  }
+
+  proof somebody_can_move(@truck, @surfaces, @shelves)
   if can_move(@surfaces, @shelves[Int(painter.rival())]) { @turn = painter.rival() }
   Receipt { job, pay: coat.pay, stranded }
+}
+
+spec fn rules_out(truck: Truck, stroke: Stroke, panel: Panel, color: Color) -> Bool {
+  if color == stroke.move.color {
+    stroke.has_run_out or truck.designs_touch(panel, stroke.move.panel)
+  } else {
+    panel == mirror(stroke.move.panel)
+  }
+}
+
+// A stroke makes no color possible, and makes impossible just those that it rules out.
+proof fn possible_after(
+  truck: Truck,
+  before: Surfaces,
+  shelves_before: [Shelf; 2],
+  after: Surfaces,
+  shelves_after: [Shelf; 2],
+  stroke: Stroke,
+  panel: Panel,
+  color: Color,
+) {
+  require before[stroke.move.panel].color() is none
+  require every other in 0..panel_count {
+    after[other].color()
+      == if other == stroke.move.panel { stroke.move.color } else { before[other].color() }
+  }
+
+  require is_stocked(shelves_after, color)
+    == (is_stocked(shelves_before, color)
+      and not (color == stroke.move.color and stroke.has_run_out))
+  claim is_possible(truck, after, shelves_after, panel, color)
+    == (is_possible(truck, before, shelves_before, panel, color)
+      and not rules_out(truck, stroke, panel, color))
+}
+
+// A bare panel has an option, and an option needs paint that one of the painters has.
+proof fn somebody_can_move(truck: Truck, surfaces: Surfaces, shelves: [Shelf; 2]) {
+  require every panel in 0..panel_count, color: Color {
+    if surfaces[panel].allows(color) { is_possible(truck, surfaces, shelves, panel, color) }
+  }
+
+  require every panel in 0..panel_count {
+    if surfaces[panel] is :bare(options) { options.has(true) }
+  }
+
+  claim every panel in 0..panel_count {
+    if surfaces[panel] is :bare(_) {
+      has_move(surfaces, shelves[0]) or has_move(surfaces, shelves[1])
+    }
+  }
+
+  prove every panel in 0..panel_count {
+    if surfaces[panel] is :bare(_) {
+      surfaces[panel].allows(:red)
+        or surfaces[panel].allows(:amber)
+        or surfaces[panel].allows(:green)
+        or surfaces[panel].allows(:blue)
+    }
+  }
 }
 
 // A move that has just been made. `has_run_out` says that it used the last coat of its color.

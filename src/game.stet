@@ -132,10 +132,6 @@ pub fn Game.legal_moves(self) -> List<Move> {
 
   var moves = List<Move>()
   for panel in 0..panel_count {
-    invariant every move: Move {
-      moves.has(move) == (move.panel < panel and @is_legal(@turn, move))
-    }
-
     for index, color in Color.all {
       invariant every move: Move {
         is_tried = move.panel < panel or (move.panel == panel and Int(move.color) < index)
@@ -339,15 +335,6 @@ proof fn somebody_can_move(truck: Truck, surfaces: Surfaces, shelves: [Shelf; 2]
   claim every panel in 0..panel_count {
     if surfaces[panel] is :bare(_) {
       has_move(surfaces, shelves[0]) or has_move(surfaces, shelves[1])
-    }
-  }
-
-  prove every panel in 0..panel_count {
-    if surfaces[panel] is :bare(_) {
-      surfaces[panel].allows(:red)
-        or surfaces[panel].allows(:amber)
-        or surfaces[panel].allows(:green)
-        or surfaces[panel].allows(:blue)
     }
   }
 }

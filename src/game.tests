@@ -151,3 +151,15 @@ test "whole games agree with the model on every move, refusal, turn and wage" (s
 
   expect game.is_over()
 }
+
+test "a game starts unpainted, with the paint that each painter drafted" (first: Painter) {
+  var rng = random.new(8)
+  layout = truck.generate(edit rng)
+  var picks = Draft(draft.deal(edit rng), first)
+  for pot in [0, 2, 1, 3, 4, 6, 5, 7] { picks.pick(pot) }
+
+  game = Game.after_draft(layout, picks)
+  expect game.turn == first and game.surfaces == unpainted
+  expect Color.all.map(color => game.coats(first, color)) == [6, 0, 6, 0]
+  expect Color.all.map(color => game.coats(first.rival(), color)) == [0, 4, 0, 7]
+}

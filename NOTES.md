@@ -13,3 +13,11 @@
 5. Finishing my rival's mirror pays more than any other way of painting that panel.
 6. I paint only with paint that I drafted, and a refused move costs me nothing.
 7. The game never gets stuck: it goes on until every panel is painted or stranded, and then it ends.
+
+## Other rules
+- Every truck has at least one bird, one flower and one border.
+- A move that strands both panels of a pair is charged for each. Wages can go below zero.
+- Equal wages are a draw.
+- A line that isn't a legal pick or move gets a reason, and costs no turn. An empty line is `show`.
+- `quit`, or the end of input, stops the game with no result and exit code 0. A bad option exits with 2, and input that can't be read with 1.
+- The same seed, options and input repeat the same game.

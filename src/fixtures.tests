@@ -1,5 +1,4 @@
 // Trucks and games that several modules' tests use.
-import arrays
 import random
 import ./draft { Color, Draft, Painter, Shelf }
 import ./game { Game, Move }
@@ -11,11 +10,13 @@ import ./truck { Design, Panel, Truck }
 //   3 4 5    12 13 14
 //   6 7 8    15 16 17
 pub fn square_truck() -> Truck {
-  Truck {
-    designs: arrays.filled_by(index => {
-      Design { motif: :flower, column: index % 3, row: index / 3, width: 1, height: 1 }
-    }),
+  flower = Design { motif: :flower, column: 0, row: 0, width: 1, height: 1 }
+  var designs = [flower; truck.design_count]
+  for index, edit design in designs {
+    design = Design { ..flower, column: index % 3, row: index / 3 }
   }
+
+  Truck { designs }
 }
 
 // A game on the square truck, in which the player moves first. A shelf is red, amber, green, blue.

@@ -1,6 +1,5 @@
 // The truck's layout. One side is a grid that's divided into rectangular designs, and the other
 // side is its mirror image, so each design appears on two panels.
-import arrays
 import random
 
 pub const grid_size = 4
@@ -82,7 +81,9 @@ pub fn generate(edit rng: random.Rng) -> Truck {
     designs = tile_side(edit rng)
     has_every_motif = Motif.all.all(motif => designs.any(design => design.motif == motif))
     if designs.size == design_count and has_every_motif {
-      return Truck { designs: arrays.filled_by(index => designs[index]) }
+      var truck = Truck { designs: [designs[0]; design_count] }
+      for index, design in designs { truck.designs[index] = design }
+      return truck
     }
   }
 }

@@ -1,6 +1,6 @@
 // Trucks and games that several modules' tests use.
 import random
-import ./draft { Color, Draft, Painter, Shelf }
+import ./draft { Color, Draft, Painter, Pot, Shelf, pot_count }
 import ./game { Game, Move }
 import ./truck { Design, Panel, Truck }
 
@@ -22,6 +22,16 @@ pub fn square_truck() -> Truck {
 // A game on the square truck, in which the player moves first. A shelf is red, amber, green, blue.
 pub fn square_game(player: Shelf, computer: Shelf) -> Game {
   Game(square_truck(), player, computer, :player)
+}
+
+// Two pots each of red, amber, green and blue, with these numbers of coats.
+pub fn pots_holding(coats: [Int; pot_count]) -> [Pot; pot_count] {
+  var pots = [Pot { color: :red, coats: 2 }; pot_count]
+  for index, edit pot in pots {
+    pot = Pot { color: Color.all[index / 2], coats: coats[index] }
+  }
+
+  pots
 }
 
 // A generated truck, after a random draft.

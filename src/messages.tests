@@ -1,4 +1,5 @@
-import ./fixtures { after, square_game }
+import ./fixtures { after, pots_holding, square_game }
+import ./truck { Panel }
 
 // Three mirrors wait for red, and the computer has the last coat.
 fn last_red_coat() -> Game {
@@ -10,6 +11,71 @@ test "the standings show wages and the paint that's left" {
     You      Rs 400     amber x1
     Computer Rs 200     red x1, blue x2
     """
+}
+
+test "the standings say when a painter has run out" {
+  expect standings(after(square_game([1, 0, 0, 0], [4, 0, 4, 0]), [(0, :red)])) == """
+    You      Rs 200     no paint left
+    Computer Rs 0       red x4, green x4
+    """
+}
+
+test "the pots are shown by number until they're taken, and then by owner" {
+  var picks = Draft(pots_holding([4, 2, 2, 2, 2, 4, 4, 3]), :player)
+  picks.pick(0)
+  picks.pick(7)
+  expect pot_picked(picks, :player, 0) == "You take pot 1: 4 coats of red."
+  expect pot_picked(picks, :computer, 7) == "The computer takes pot 8: 3 coats of blue."
+  expect pots(picks) == """
+    (your red x4)       [3] amber x2        [5] green x2        [7] blue x4
+    [2] red x2          [4] amber x2        [6] green x4        (rival's blue x3)
+    """
+}
+
+// The player and then the computer have each opened a pair, N1 in red and N3 in blue.
+fn two_pairs_open() -> Game {
+  after(square_game([9, 9, 9, 9], [9, 9, 9, 9]), [(0, :red), (2, :blue)])
+}
+
+fn report(game: Game, panel: Panel, color: Color) -> Text {
+  step = game.preview(Move { panel, color })
+  move_made(step.game, game.turn, Move { panel, color }, step.receipt)
+}
+
+test "a move's report says whose mirror it finishes, or which panel it reserves" {
+  mine = two_pairs_open()
+  expect report(mine, 17, :green) == "You paint the flower F9 green, reserving N9: Rs 200."
+  expect report(mine, 9, :red) == "You paint the flower F1 red, finishing your own mirror: Rs 200."
+  expect report(mine, 11, :blue)
+    == "You paint the flower F3 blue, finishing the computer's mirror: Rs 400."
+
+  theirs = after(mine, [(8, :green)])
+  expect report(theirs, 6, :red) == "The computer paints the flower N7 red, reserving F7: Rs 200."
+  expect report(theirs, 11, :blue)
+    == "The computer paints the flower F3 blue, finishing its own mirror: Rs 200."
+}
+
+// What the player is told, when they have no amber and N5 has all four colors around it.
+fn reason_given(panel: Panel, color: Color) -> Text {
+  start = square_game([9, 0, 9, 9], [9, 9, 9, 9])
+  game = after(start, [(1, :red), (3, :amber), (5, :green), (7, :blue)])
+  move = Move { panel, color }
+  move_refused(move, game.refusal(move) else panic("the move is legal"))
+}
+
+test reason_given {
+  1, :blue   => "N2 is already painted."
+  13, :red   => "F5 is stranded. No color can go there."
+  10, :blue  => "F2 is reserved for red, to match its mirror."
+  12, :red   => "F4 is reserved for amber, to match its mirror."
+  2, :green  => "N3 touches N6, which has claimed green."
+  11, :red   => "F3 touches F2, which has claimed red."
+  12, :amber => "You have no amber paint."
+}
+
+test passed_over {
+  :player   => "You can't paint anything now."
+  :computer => "The computer can't paint anything now."
 }
 
 test "a move's report names its pay and the panels that it strands" {
@@ -45,3 +111,8 @@ test "the payslip adds up" {
 expect verdict(-100) == "The computer wins by Rs 100."
 expect verdict(0).starts_with("It's a draw.")
 expect rules().lines().all(line => line.size < 80)
+
+test "the rules quote the rates and the penalty" {
+  expect rules().contains("A border /\\/ pays Rs 100, a flower (@) Rs 200 and a bird Rs 300.")
+  expect rules().contains("no possible color costs you Rs 300.")
+}

@@ -24,3 +24,10 @@ done
 { head -c 20000000 /dev/zero; echo; cat moves; } | "$PROGRAM" --seed 1 > out
 grep -q "That isn't a pot's number" out
 grep -q '^Total ' out
+
+# A folder can be opened as the input, but can't be read.
+code=0
+"$PROGRAM" --seed 1 < . > out 2> errors || code=$?
+[ "$code" = 1 ] || { echo "unreadable input exited with $code, and not 1"; exit 1; }
+grep -q '^panels: .*standard input' errors
+if grep 'Khuda hafiz' out; then echo "unreadable input was taken for quitting"; exit 1; fi

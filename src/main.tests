@@ -1,5 +1,6 @@
 // These tests run the real main on a simulated machine. Most use the apprentice, which is quick.
 import server/scenarios { becomes_true, run_command, start_command }
+import ./draft { Color }
 
 fn with_tool(scene: fn()) { scenarios.run(main, autostart: false, scene) }
 
@@ -46,6 +47,153 @@ test "a whole game ends with wages that match the moves that were announced" wit
     expect total.words().list() == ["Total", player.with_commas(), rival.with_commas()]
     expect verdict.starts_with("You win") == (player > rival)
     expect verdict.starts_with("The computer wins") == (player < rival)
+  })
+}
+
+// What a player types in a game, and all that the program should print.
+data Dialogue { typed: Text = "", printed: Text = "" }
+
+const pot_prompt = "Pick a pot by its number. Each coat paints one panel."
+const move_prompt = "Your move? Type a panel and a color, or moves, help or quit."
+
+fn Dialogue.print(edit self, text: Str) { @printed.add("{text}\n") }
+
+fn Dialogue.answer(edit self, prompt: Str, line: Str) {
+  @print(prompt)
+  @typed.add("{line}\n")
+}
+
+// A question or a mistake, which gets a reply and costs no turn.
+fn Dialogue.aside(edit self, prompt: Str, line: Str, reply: Str) {
+  @answer(prompt, line)
+  @print(reply)
+}
+
+fn drawing(layout: Truck, surfaces: game.Surfaces) -> Text {
+  "\n" + picture.draw(layout, surfaces, false).join("\n")
+}
+
+// The player asks every question and makes every kind of mistake, and then picks a pot.
+fn Dialogue.pick(edit self, layout: Truck, picks: Draft, pot: PotIndex) {
+  pots = messages.pots(picks)
+  @print("\n{pots}")
+  @aside(pot_prompt, "help", messages.rules())
+  @aside(pot_prompt, "moves", pots)
+  @aside(pot_prompt, "", "{drawing(layout, game.unpainted)}\n{pots}")
+  @aside(pot_prompt, "n1 red", "Painting starts when all the pots are taken.")
+  @aside(pot_prompt, "9", "That isn't a pot's number. Type help for the rules.")
+  for index, owner in picks.owners {
+    if owner is not none {
+      @aside(pot_prompt, "{index + 1}", "Pot {index + 1} is taken.")
+    }
+  }
+
+  @answer(pot_prompt, "{pot + 1}")
+}
+
+fn typed_move(move: Move) -> Text { "{truck.panel_name(move.panel)} {move.color.name}" }
+
+// The player asks every question and tries each wrong color on a panel, and then paints it.
+fn Dialogue.paint(edit self, duel: Game, move: Move) {
+  position = "{drawing(duel.truck, duel.surfaces)}\n{messages.standings(duel)}"
+  @print(position)
+  @aside(move_prompt, "help", messages.rules())
+  @aside(move_prompt, "moves", messages.legal_moves(duel))
+  @aside(move_prompt, "show", position)
+  @aside(move_prompt, "1", "That isn't a move. One looks like N3 red.")
+  for color in Color.all {
+    tried = Move { ..move, color }
+    if duel.refusal(tried) is some(reason) {
+      @aside(move_prompt, typed_move(tried), messages.move_refused(tried, reason))
+    }
+  }
+
+  @answer(move_prompt, typed_move(move))
+}
+
+// How hard the computer should think at each level. This doesn't read the program's own table.
+table Rival  | option: Str          | lookahead: Size | rehearsals: Size {
+  apprentice | "--level apprentice" | 0               | 0
+  journeyman | ""                   | 2               | 4
+  ustad      | "--level ustad"      | 4               | 12
+}
+
+// A whole game, in which the player picks and paints at random.
+fn expected_game(seed: u32, rival: Rival, first: Painter) -> Dialogue {
+  var dialogue = Dialogue {}, rng = random.new(seed), whim = random.new(seed)
+  layout = truck.generate(edit rng)
+  dialogue.print("PANELS OF THE TRUCK - truck {seed}, against the {rival.name}\n")
+  dialogue.print("{messages.rules()}\n{drawing(layout, game.unpainted)}")
+
+  var picks = Draft(draft.deal(edit rng), first)
+  while picks.turn() is some(painter) {
+    choice: PotIndex? = match painter {
+      :player => whim.choice(picks.free_pots())
+      :computer => computer.choose_pot(layout, picks, rival.rehearsals, edit rng)
+    }
+
+    pot = choice else panic("a pot is left")
+    if painter is :player { dialogue.pick(layout, picks, pot) }
+    picks.pick(pot)
+    dialogue.print(messages.pot_picked(picks, painter, pot))
+  }
+
+  var duel = Game.after_draft(layout, picks), previous = first.rival()
+  while not duel.is_over() {
+    painter = duel.turn
+    match (previous, painter) {
+      (:player, :player) => dialogue.print("The computer can't paint anything now.")
+      (:computer, :computer) => dialogue.print("You can't paint anything now.")
+      else => {}
+    }
+
+    choice: Move? = match painter {
+      :player => whim.choice(duel.legal_moves())
+      :computer => computer.choose_move(duel, rival.lookahead, edit rng)
+    }
+
+    move = choice else panic("a move is left")
+    if painter is :player { dialogue.paint(duel, move) }
+    receipt = duel.paint(move)
+    dialogue.print(messages.move_made(duel, painter, move, receipt))
+    previous = painter
+  }
+
+  dialogue.print("{drawing(layout, duel.surfaces)}\n\n{messages.payslip(duel)}")
+  dialogue
+}
+
+fn expect_game(seed: u32, rival: Rival, first: Painter) {
+  dialogue = expected_game(seed, rival, first)
+  seat = if first is :computer { "--second" } else { "" }
+  with_tool(() => {
+    run = run_command("--seed {seed} {rival.option} {seat}", input: dialogue.typed)
+    expect run.exit_code == 0 and run.stderr == ""
+    expect run.stdout == dialogue.printed
+  })
+}
+
+test "a whole game prints just what it should" with scenarios {
+  expect_game(u32(each(0..4)), :apprentice, each(Painter.all))
+}
+
+test "those games pass over each painter" {
+  printed =
+    [0, 1, 2, 3].map(seed => expected_game(u32(seed), :apprentice, :player).printed).join("")
+  expect printed.contains("You can't paint") and printed.contains("The computer can't paint")
+}
+
+test "the stronger levels rehearse and look ahead in a real game" with scenarios {
+  set_time_limit(120s)
+  expect_game(8, each(Rival.journeyman, Rival.ustad), :player)
+}
+
+test "a game with no seed names a random one, which repeats it" with scenarios {
+  with_tool(() => {
+    first = run_command("").stdout
+    expect run_command("").stdout != first
+    seed = first.cut(',').0.words().last() else panic("expected a title")
+    expect run_command("--seed {seed}").stdout == first
   })
 }
 

@@ -1,5 +1,5 @@
 import random
-import ./fixtures { after, random_game, square_game }
+import ./fixtures { after, pots_holding, random_game, square_game, square_truck }
 
 fn chosen(game: Game, level: Level, seed: u32) -> Move {
   var rng = random.new(seed)
@@ -86,4 +86,40 @@ test "it drafts only free pots, and takes the fullest if it doesn't rehearse" {
   }
 
   expect picks.turn() is none
+}
+
+test "it takes the pot whose rehearsals went best, and of those the fullest" {
+  var rng = random.new(each(0..4))
+  layout = truck.generate(edit rng)
+  var picks = Draft(draft.deal(edit rng), each(Painter.all))
+  for pot in shuffled_pots(picks, edit rng).first_items(4) { picks.pick(pot) }
+
+  // A copy of the generator repeats the same rehearsals.
+  var replay = copy rng, scores = Map<Int, (Int, Int)>()
+  for pot in shuffled_pots(picks, edit replay) {
+    leads = List.filled_by(3, _ => rehearse(layout, picks, pot, picks.first, edit replay))
+    scores[pot] = (leads.sum(), picks.pots[pot].coats)
+  }
+
+  pot = choose_pot(layout, picks, 3, edit rng) else panic("four pots are left")
+  expect scores.get(pot) == scores.values().max()
+}
+
+test "of two equally full pots, it takes the one that wins the game" {
+  var rng = random.new(each(0..10))
+  var picks = Draft(pots_holding([4, 3, 2, 3, 4, 3, 3, 4]), each(Painter.all))
+  for pot in [4, 5, 0, 2, 6, 7] { picks.pick(pot) }
+
+  // Taking all the red nearly always wins. Taking amber, and sharing every color, loses heavily.
+  expect choose_pot(square_truck(), picks, Level.journeyman.rehearsals, edit rng) == 1
+  expect rehearse(square_truck(), picks, 3, picks.first, edit rng) < 0
+}
+
+test "the estimate is a third of the difference between the pay that each painter has on offer" {
+  game = after(square_game([4, 0, 0, 0], [1, 0, 0, 4]), [(0, :red)])
+
+  // The player's red can't go on N1's or F1's neighbors. The computer can paint all 17 bare panels,
+  // and F1 would pay it double.
+  expect estimate(game, :computer) == (16 * 200 + 400 - 13 * 200) / 3
+  expect estimate(game, :player) == -estimate(game, :computer)
 }

@@ -16,7 +16,7 @@ pub fn square_truck() -> Truck {
     design = Design { ..flower, column: index % 3, row: index / 3 }
   }
 
-  Truck { designs }
+  Truck(designs)
 }
 
 // A game on the square truck, in which the player moves first. A shelf is red, amber, green, blue.

@@ -1,6 +1,6 @@
 // The rules of painting: which moves are legal, what they do to other panels, and what they pay.
 import ./draft { Color, Draft, Painter, Shelf, color_count }
-import ./truck { Motif, Panel, Truck, mirror, panel_count }
+import ./truck { Motif, Panel, Truck, design_count, mirror, panel_count }
 
 // What a painter is charged for each panel that they strand, in rupees.
 pub const penalty = 300
@@ -64,6 +64,21 @@ pub type Game {
   claim every panel in 0..panel_count {
     if @surfaces[panel] is :bare(_) { has_move(@surfaces, @shelves[Int(@turn)]) }
   }
+
+// The first of those claims in terms of the grid's cells, so that it doesn't rest on
+// `designs_touch`.
+pub proof fn colors_differ_across_every_edge(game: Game, a: Panel, b: Panel) {
+  require a != b and truck.side_of(a) == truck.side_of(b)
+  require truck.share_edge(
+    game.truck.designs[a % design_count],
+    game.truck.designs[b % design_count],
+  )
+  claim if game.surfaces[a] is :painted(coat) and game.surfaces[b] is :painted(other) {
+    coat.color != other.color
+  }
+
+  truck.touching_is_sharing_an_edge(game.truck, a, b)
+}
 
 spec fn has_move(surfaces: Surfaces, shelf: Shelf) -> Bool {
   any panel in 0..panel_count, color: Color {

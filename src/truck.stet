@@ -21,7 +21,44 @@ pub table Motif | rupees: Int {
 
 // Columns count from the cab, and rows from the roof.
 pub data Design { motif: Motif, column: Position, row: Position, width: Span, height: Span }
-pub data Truck { designs: [Design; design_count] }
+
+pub type Truck { pub readonly designs: [Design; design_count] }
+  claim are_apart(@designs)
+
+// No two of the designs share a cell.
+pub spec fn are_apart(designs: [Design]) -> Bool {
+  every a in 0..designs.size, b in 0..designs.size {
+    if a != b { not overlap(designs[a], designs[b]) }
+  }
+}
+
+pub spec fn overlap(a: Design, b: Design) -> Bool {
+  any column: Int, row: Int { has_cell(a, column, row) and has_cell(b, column, row) }
+}
+
+// A cell of one design is directly beside, above or below a cell of the other.
+pub spec fn share_edge(a: Design, b: Design) -> Bool {
+  any column in a.column..a.column + a.width, row in a.row..a.row + a.height {
+    is_next_to(b, column, row)
+  }
+}
+
+pub spec fn is_next_to(design: Design, column: Int, row: Int) -> Bool {
+  has_cell(design, column - 1, row)
+    or has_cell(design, column + 1, row)
+    or has_cell(design, column, row - 1)
+    or has_cell(design, column, row + 1)
+}
+
+pub spec fn has_cell(design: Design, column: Int, row: Int) -> Bool {
+  0 <= column - design.column < design.width and 0 <= row - design.row < design.height
+}
+
+pub fn Truck.new(designs: [Design; design_count]) -> Truck {
+  proved require are_apart(designs)
+
+  Truck { designs }
+}
 
 pub fn panel_at(side: Side, index: DesignIndex) -> Panel {
   match side {
@@ -56,6 +93,15 @@ pub fn Design.covers(self, column: Int, row: Int) -> Bool {
 
 // Designs touch along an edge. Meeting at a corner doesn't count.
 pub fn Design.touches(self, other: Design) -> Bool {
+  claim result == (share_edge(self, other) and not overlap(self, other))
+
+  // If the two meet at all, they do so at this design's nearest cell to the other's top corner.
+  spec column = other.column.clamp(@column, @column + @width - 1)
+  spec row = other.row.clamp(@row, @row + @height - 1)
+  prove has_cell(self, column, row)
+  prove if has_cell(other, column, row) { overlap(self, other) }
+  prove if is_next_to(other, column, row) { share_edge(self, other) }
+
   shared_columns = min(@column + @width, other.column + other.width) - max(@column, other.column)
   shared_rows = min(@row + @height, other.row + other.height) - max(@row, other.row)
   (shared_columns == 0 and shared_rows > 0) or (shared_rows == 0 and shared_columns > 0)
@@ -65,6 +111,12 @@ pub fn Truck.design(self, panel: Panel) -> Design { @designs[design_index(panel)
 
 // Says whether two panels touch, or would if they were on the same side.
 pub fn Truck.designs_touch(self, a: Panel, b: Panel) -> Bool { @design(a).touches(@design(b)) }
+
+// A panel touches neither itself nor its mirror.
+pub proof fn touching_is_sharing_an_edge(truck: Truck, a: Panel, b: Panel) {
+  claim truck.designs_touch(a, b)
+    == (a != b and a != mirror(b) and share_edge(truck.design(a), truck.design(b)))
+}
 
 table Shape  | motif: Motif | width: Span | height: Span {
   rosette    | :flower      | 1           | 1
@@ -77,21 +129,34 @@ table Shape  | motif: Motif | width: Span | height: Span {
 
 // Tiles a side at random until a tiling has the right number of designs, and every motif.
 pub fn generate(edit rng: random.Rng) -> Truck {
+  claim every motif: Motif { result.designs.any(design => design.motif == motif) }
+
   loop {
     designs = tile_side(edit rng)
     has_every_motif = Motif.all.all(motif => designs.any(design => design.motif == motif))
     if designs.size == design_count and has_every_motif {
-      var truck = Truck { designs: [designs[0]; design_count] }
-      for index, design in designs { truck.designs[index] = design }
-      return truck
+      var array = [designs[0]; design_count]
+      for index, design in designs {
+        invariant every done in 0..index { array[done] == designs[done] }
+
+        array[index] = design
+      }
+
+      return Truck(array)
     }
   }
 }
 
 fn tile_side(edit rng: random.Rng) -> List<Design> {
+  claim are_apart(result)
+
   var designs = List<Design>()
   for row in 0..grid_size {
+    invariant are_apart(designs) and every design in designs { design.row <= row }
+
     for column in 0..grid_size {
+      invariant are_apart(designs) and every design in designs { design.row <= row }
+
       if designs.any(design => design.covers(column, row)) { continue }
       choices = Shape.all
         .map(shape => Design {
@@ -111,6 +176,12 @@ fn tile_side(edit rng: random.Rng) -> List<Design> {
 
 // Designs are placed in reading order, so one that's in the way always reaches the top row.
 fn fits(design: Design, placed: [Design]) -> Bool {
+  claim if result {
+    every other in placed {
+      if other.row <= design.row { not overlap(design, other) and not overlap(other, design) }
+    }
+  }
+
   if design.column + design.width > grid_size or design.row + design.height > grid_size {
     return false
   }

@@ -20,10 +20,25 @@ pub type Draft {
   pub readonly owners: [Painter?; pot_count],
   pub readonly first: Painter,
 }
+  // Neither painter gets more than their share of the picks.
+  claim 0 <= pots_of(@owners, @first) - pots_of(@owners, @first.rival()) <= 1
+
+pub spec fn pots_of(owners: [Painter?], painter: Painter) -> Int {
+  owners.count(owner => owner == painter)
+}
+
+// The coats of one color in all the pots that a painter has picked.
+pub spec fn Draft.picked_coats(self, painter: Painter, color: Color) -> Int {
+  range_list(0, pot_count).sum(index => {
+    if @owners[index] == painter and @pots[index].color == color { @pots[index].coats } else { 0 }
+  })
+}
 
 pub type PotTaken {}
 
 pub fn Painter.rival(self) -> Painter {
+  claim result != self
+
   match self {
     :player => :computer
     :computer => :player
@@ -41,18 +56,28 @@ pub fn deal(edit rng: random.Rng) -> [Pot; pot_count] {
 }
 
 pub fn Draft.new(pots: [Pot; pot_count], first: Painter) -> Draft {
+  claim result.pots == pots and result.first == first
+  claim every owner in result.owners { owner is none }
+
   Draft { pots, owners: [none; pot_count], first }
 }
 
 // Returns who picks next, or none when every pot is taken. The painters simply alternate, since the
 // first pick makes up for having to paint first.
 pub fn Draft.turn(self) -> Painter? {
+  claim (result is none) == @owners.all(owner => owner is not none)
+  claim if result is some(painter) {
+    (painter == @first) == (pots_of(@owners, :player) == pots_of(@owners, :computer))
+  }
+
   taken = @owners.count(owner => owner is not none)
   if taken == pot_count { return none }
   if taken % 2 == 0 { @first } else { @first.rival() }
 }
 
 pub fn Draft.free_pots(self) -> List<PotIndex> {
+  claim every pot: PotIndex { result.has(pot) == (@owners[pot] is none) }
+
   var free = List<PotIndex>()
   for index, owner in @owners {
     if owner is none { free.push(index) }
@@ -65,12 +90,20 @@ pub fn Draft.free_pots(self) -> List<PotIndex> {
 pub fn Draft.pick(edit self, index: PotIndex) {
   claim fails == ((old @owners)[index] is not none)
   claim if fails { identical(self, old self) }
+  claim if succeeds { @owners[index] is some(owner) and owner == (old self).turn() }
+  claim every other in 0..pot_count {
+    if other != index { @owners[other] == (old @owners)[other] }
+  }
+
+  claim @pots == old @pots and @first == old @first
 
   if @owners[index] is not none { fail PotTaken {} }
   @owners[index] = @turn()
 }
 
 pub fn Draft.shelf(self, painter: Painter) -> Shelf {
+  claim every color: Color { result[Int(color)] == @picked_coats(painter, color) }
+
   var shelf: Shelf = [0; color_count]
   for index, pot in @pots {
     if @owners[index] == painter { shelf[Int(pot.color)] += pot.coats }

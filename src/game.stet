@@ -116,6 +116,14 @@ pub fn Game.new(truck: Truck, player: Shelf, computer: Shelf, first: Painter) ->
 // Whoever picked first also paints first.
 pub fn Game.after_draft(truck: Truck, draft: Draft) -> Game {
   require draft.turn() is none
+  claim result.truck == truck and result.turn == draft.first
+  claim every surface in result.surfaces { surface is :bare(_) }
+  claim every painter: Painter { result.wages(painter) == 0 }
+
+  // Each painter starts with the paint in the pots that they picked, and no other.
+  claim every painter: Painter, color: Color {
+    result.coats(painter, color) == draft.picked_coats(painter, color)
+  }
 
   Game(truck, draft.shelf(:player), draft.shelf(:computer), draft.first)
 }

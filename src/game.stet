@@ -86,6 +86,8 @@ spec fn has_move(surfaces: Surfaces, shelf: Shelf) -> Bool {
   }
 }
 
+spec fn bare_count(surfaces: Surfaces) -> Int { surfaces.count(surface => surface is :bare(_)) }
+
 spec fn is_stocked(shelves: [Shelf; 2], color: Color) -> Bool {
   shelves[0][Int(color)] > 0 or shelves[1][Int(color)] > 0
 }
@@ -143,7 +145,11 @@ pub fn Game.coats(self, painter: Painter, color: Color) -> Size {
   @shelves[Int(painter)][Int(color)]
 }
 
-pub fn Game.is_over(self) -> Bool { not @surfaces.any(surface => surface is :bare(_)) }
+pub fn Game.is_over(self) -> Bool {
+  claim result == every surface in @surfaces { surface is :painted(_) | :stranded(_) }
+
+  not @surfaces.any(surface => surface is :bare(_))
+}
 
 pub fn Game.is_legal(self, painter: Painter, move: Move) -> Bool {
   @surfaces[move.panel].allows(move.color) and @coats(painter, move.color) > 0
@@ -261,6 +267,15 @@ pub fn Game.paint(edit self, move: Move) -> Receipt {
       @wages(painter) == (old self).wages(painter) + gain
     }
   }
+
+  // The turn goes to the rival if they have a move, and otherwise stays with the mover.
+  claim if succeeds {
+    rival = (old @turn).rival()
+    @turn == if has_move(@surfaces, @shelves[Int(rival)]) { rival } else { old @turn }
+  }
+
+  // Each move leaves fewer bare panels, so the game ends.
+  claim if succeeds { bare_count(@surfaces) < bare_count(old @surfaces) }
 
   prove if @surfaces[move.panel] is not :painted(_) {
     @surfaces[move.panel].allows(move.color)

@@ -132,6 +132,10 @@ pub fn Game.after_draft(truck: Truck, draft: Draft) -> Game {
 
 pub fn pay(motif: Motif, job: Job) -> Int { motif.rupees * job.multiple }
 
+pub proof fn a_rivals_mirror_pays_most(motif: Motif, job: Job) {
+  claim if job != :rival_mirror { 0 < pay(motif, job) < pay(motif, :rival_mirror) }
+}
+
 pub fn Receipt.charge(self) -> Int { penalty * @stranded.size }
 pub fn Receipt.net(self) -> Int { @pay - @charge() }
 
@@ -186,9 +190,22 @@ fn can_move(surfaces: Surfaces, shelf: Shelf) -> Bool {
   surfaces.any(surface => Color.all.any(color => surface.allows(color) and shelf[Int(color)] > 0))
 }
 
+spec fn Game.is_true_reason(self, move: Move, reason: Refusal) -> Bool {
+  match reason {
+    :already_painted => @surfaces[move.panel] is :painted(_)
+    :is_stranded => @surfaces[move.panel] is :stranded(_)
+    :reserved_for(color) => color != move.color and @surfaces[mirror(move.panel)].color() == color
+    :out_of_paint => @coats(@turn, move.color) == 0
+    :clashes_with(other) => truck.side_of(other) == truck.side_of(move.panel)
+      and @truck.designs_touch(move.panel, other)
+      and (@surfaces[other].color() == move.color or @surfaces[mirror(other)].color() == move.color)
+  }
+}
+
 // Says why the painter whose turn it is can't make this move, or returns none if they can.
 pub fn Game.refusal(self, move: Move) -> Refusal? {
   claim (result is none) == @is_legal(@turn, move)
+  claim if result is some(reason) { @is_true_reason(move, reason) }
 
   if @is_legal(@turn, move) { return none }
   match @surfaces[move.panel] {
@@ -202,11 +219,19 @@ pub fn Game.refusal(self, move: Move) -> Refusal? {
   }
 
   for other, surface in @surfaces {
+    invariant every done in 0..other {
+      if @truck.designs_touch(move.panel, done) { @surfaces[done].color() != move.color }
+    }
+
     if @truck.designs_touch(move.panel, other) and surface.color() == move.color {
       return :clashes_with(truck.panel_at(truck.side_of(move.panel), truck.design_index(other)))
     }
   }
 
+  prove @surfaces[move.panel].allows(move.color)
+    == is_possible(@truck, @surfaces, @shelves, move.panel, move.color)
+  prove is_possible(@truck, @surfaces, @shelves, move.panel, move.color)
+    == is_stocked(@shelves, move.color)
   :out_of_paint
 }
 

@@ -83,19 +83,43 @@ fn has_near_twin(game: Game, move: Move) -> Bool {
 // A guess at the same amount where the search stops. It's discounted, so that pay in hand counts
 // for more than pay on offer.
 fn estimate(game: Game, painter: Painter) -> Int {
+  claim result == guess(game, painter)
+
   (work_on_offer(game, painter) - work_on_offer(game, painter.rival())) / 3
 }
 
 // The pay for all the panels that a painter has an option on.
 fn work_on_offer(game: Game, painter: Painter) -> Int {
+  claim result == offers(game, painter)
+
   var total = 0
   for panel in 0..panel_count {
+    invariant total == range_list(0, panel).sum(done => offer(game, painter, done))
+
     if Color.all.any(color => game.is_legal(painter, Move { panel, color })) {
       total += pay(game.truck.design(panel).motif, game.job_at(painter, panel))
     }
   }
 
   total
+}
+
+spec fn guess(game: Game, painter: Painter) -> Int {
+  (offers(game, painter) - offers(game, painter.rival())) / 3
+}
+
+spec fn offers(game: Game, painter: Painter) -> Int {
+  range_list(0, panel_count).sum(panel => offer(game, painter, panel))
+}
+
+// What a panel would pay a painter, or nothing if they can't paint it.
+spec fn offer(game: Game, painter: Painter, panel: Int) -> Int {
+  claim 0 <= result <= 600
+
+  if not (0 <= panel < panel_count) { return 0 }
+  if not any color: Color { game.is_legal(painter, Move { panel, color }) } { return 0 }
+  is_rivals = game.surfaces[mirror(panel)] is :painted(coat) and coat.painter != painter
+  game.truck.design(panel).motif.rupees * (if is_rivals { 2 } else { 1 })
 }
 
 // Returns the best pot for the painter whose pick it is, or none if the draft is over. It rehearses

@@ -299,6 +299,12 @@ pub fn Game.paint(edit self, move: Move) -> Receipt {
     @turn == if has_move(@surfaces, @shelves[Int(rival)]) { rival } else { old @turn }
   }
 
+  // This sums up the change, for the proofs about the computer's search.
+  claim if succeeds { leads_to(old self, move, self) }
+  claim if succeeds {
+    @lead(old @turn) == (old self).lead(old @turn) + result.pay - 300 * result.stranded.size
+  }
+
   // Each move leaves fewer bare panels, so the game ends.
   claim if succeeds { bare_count(@surfaces) < bare_count(old @surfaces) }
 
@@ -316,6 +322,11 @@ pub fn Game.paint(edit self, move: Move) -> Receipt {
   @shelves[Int(painter)][Int(move.color)] -= 1
   has_run_out = @shelves.all(shelf => shelf[Int(move.color)] == 0)
   stroke = Stroke { move, painter, has_run_out }
+  prove every earner: Painter {
+    earned(@surfaces, earner)
+      == earned(old @surfaces, earner) + (if earner == painter { coat.pay } else { 0 })
+  }
+
   stranded = restrict_panels(edit @surfaces, @truck, stroke)
   prove every panel in 0..panel_count {
     @surfaces[panel].color()
@@ -418,8 +429,7 @@ fn restrict_panels(edit surfaces: Surfaces, truck: Truck, stroke: Stroke) -> Lis
 
   claim every painter: Painter {
     charge = if painter == stroke.painter { penalty * result.size } else { 0 }
-    surfaces.sum(surface => surface.earnings(painter))
-      == (old surfaces).sum(surface => surface.earnings(painter)) - charge
+    earned(surfaces, painter) == earned(old surfaces, painter) - charge
   }
 
   var stranded = List<Panel>()
@@ -436,8 +446,7 @@ fn restrict_panels(edit surfaces: Surfaces, truck: Truck, stroke: Stroke) -> Lis
 
     invariant every painter: Painter {
       charge = if painter == stroke.painter { penalty * stranded.size } else { 0 }
-      surfaces.sum(surface => surface.earnings(painter))
-        == (old surfaces).sum(surface => surface.earnings(painter)) - charge
+      earned(surfaces, painter) == earned(old surfaces, painter) - charge
     }
 
     if surfaces[panel] is not :bare(_) { continue }
@@ -457,11 +466,46 @@ fn restricted(surface: Surface, panel: Panel, truck: Truck, stroke: Stroke) -> S
   if left.has(true) { :bare(left) } else { :stranded(stroke.painter) }
 }
 
+// All that a legal move does to a game.
+pub spec fn leads_to(before: Game, move: Move, after: Game) -> Bool {
+  rival = before.turn.rival()
+  after.truck == before.truck
+    and (every panel in 0..panel_count {
+      after.surfaces[panel] == surface_after(before, move, panel)
+    })
+    and (every painter: Painter, color: Color {
+      used = if painter == before.turn and color == move.color { 1 } else { 0 }
+      after.coats(painter, color) == before.coats(painter, color) - used
+    })
+    and after.turn
+      == if has_move(after.surfaces, after.shelves[Int(rival)]) { rival } else { before.turn }
+}
+
+spec fn surface_after(game: Game, move: Move, panel: Panel) -> Surface {
+  painter = game.turn
+  if panel == move.panel {
+    job = game.job_at(painter, panel)
+    :painted(Coat {
+      color: move.color,
+      painter,
+      job,
+      pay: pay(game.truck.design(panel).motif, job),
+    })
+  } else {
+    has_run_out = game.coats(:player, move.color) + game.coats(:computer, move.color) == 1
+    restricted(game.surfaces[panel], panel, game.truck, Stroke { move, painter, has_run_out })
+  }
+}
+
 pub data Preview { game: Game, receipt: Receipt }
 
 // Returns what a legal move would lead to, without making it.
 pub fn Game.preview(self, move: Move) -> Preview {
   require @is_legal(@turn, move)
+  claim never panics
+  claim terminates
+  claim leads_to(self, move, result.game)
+  claim result.receipt.net() == result.game.lead(@turn) - @lead(@turn)
 
   var game = self
   receipt = game.paint(move) catch _ { panic("a legal move isn't refused") }
@@ -479,5 +523,16 @@ pub fn Surface.earnings(self, painter: Painter) -> Int {
 
 // Wages are read off the truck, so they can't disagree with it.
 pub fn Game.wages(self, painter: Painter) -> Int {
+  claim result == earned(@surfaces, painter)
+
   @surfaces.sum(surface => surface.earnings(painter))
+}
+
+spec fn earned(surfaces: Surfaces, painter: Painter) -> Int {
+  surfaces.sum(surface => surface.earnings(painter))
+}
+
+// How much more than their rival a painter has earned, after penalties.
+pub spec fn Game.lead(self, painter: Painter) -> Int {
+  earned(@surfaces, painter) - earned(@surfaces, painter.rival())
 }

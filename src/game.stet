@@ -1,4 +1,6 @@
 // The rules of painting: which moves are legal, what they do to other panels, and what they pay.
+part symmetry
+
 import ./draft { Color, Draft, Painter, Shelf, color_count }
 import ./truck { Motif, Panel, Truck, design_count, mirror, panel_count }
 

@@ -1,9 +1,11 @@
 // The computer's play. It looks ahead through each painter's remaining options, which is how it
 // finds traps: positions in which every move that's left to its rival is a costly one.
+part minimax
+
 import random
 import ./draft { Color, Draft, Painter, PotIndex }
-import ./game { Game, Move, pay }
-import ./truck { Truck, mirror, panel_count, side_of }
+import ./game { Game, Move, Preview, are_swapped, bare_count, pay, swapped }
+import ./truck { Panel, Truck, mirror, panel_count, side_of }
 
 // `lookahead` is how many moves it considers after its own, and `rehearsals` is how many games it
 // tries with each pot. With no rehearsals, it takes the fullest pot.
@@ -24,7 +26,7 @@ pub fn choose_move(game: Game, lookahead: Size, edit rng: random.Rng) -> Move? {
   claim if result is some(chosen) {
     every other: Move {
       if game.is_legal(game.turn, other) {
-        worth(game, other, lookahead) <= worth(game, chosen, lookahead)
+        score(game, other, lookahead) <= score(game, chosen, lookahead)
       }
     }
   }
@@ -34,38 +36,65 @@ pub fn choose_move(game: Game, lookahead: Size, edit rng: random.Rng) -> Move? {
   moves.max_by(move => worth(game, move, lookahead))
 }
 
-// What a legal move nets, after its penalties, plus what its painter stands to gain afterwards.
-fn worth(game: Game, move: Move, lookahead: Size) -> Int {
-  require game.is_legal(game.turn, move)
+// What a legal move adds to its painter's lead in wages, and so after its penalties, plus what they
+// stand to gain afterwards.
+spec fn score(game: Game, move: Move, lookahead: Int) -> Int {
+  require game.is_legal(game.turn, move), lookahead >= 0
+  decreases (lookahead, 1)
 
-  // The search counts exactly what the move does to its painter's wages, which includes penalties.
-  claim {
-    next = game.preview(move).game
-    result
-      == next.wages(game.turn)
-        - game.wages(game.turn)
-        + outlook(next, game.turn, lookahead, -unbounded, unbounded)
-  }
-
-  step = game.preview(move)
-  step.receipt.net() + outlook(step.game, game.turn, lookahead, -unbounded, unbounded)
+  next = game.preview(move).game
+  next.lead(game.turn) - game.lead(game.turn) + forecast(next, game.turn, lookahead)
 }
 
 // How much more than their rival a painter will earn from here, if both play their best for
-// `lookahead` moves. This is an alpha-beta search, so the result is exact only if it's between
-// `low` and `high`.
+// `lookahead` moves. It tries every legal move.
+spec fn forecast(game: Game, painter: Painter, lookahead: Int) -> Int {
+  require lookahead >= 0
+  decreases (lookahead, 0)
+
+  if lookahead == 0 or game.is_over() { return guess(game, painter) }
+  best = largest(game.legal_moves().map(move => score(game, move, lookahead - 1)))
+  if painter == game.turn { best } else { -best }
+}
+
+spec fn largest(scores: [Int]) -> Int {
+  require scores.size > 0
+  claim scores.has(result) and every other in scores { other <= result }
+
+  if scores.size == 1 { scores[0] } else { max(scores[0], largest(scores[1..])) }
+}
+
+fn worth(game: Game, move: Move, lookahead: Size) -> Int {
+  require game.is_legal(game.turn, move)
+  claim result == score(game, move, lookahead)
+
+  step = game.preview(move)
+  proof forecast_is_bounded(step.game, game.turn, lookahead)
+  step.receipt.net() + outlook(step.game, game.turn, lookahead, -unbounded, unbounded)
+}
+
+// Works out the forecast by an alpha-beta search. The result is exact if it's between `low` and
+// `high`, and otherwise the forecast is at least as far outside them.
 fn outlook(game: Game, painter: Painter, lookahead: Size, low: Int, high: Int) -> Int {
+  proved require low < high
+  proved require low < unbounded - stake(game) and high > stake(game) - unbounded
+  claim if result > low { forecast(game, painter, lookahead) >= result }
+  claim if result < high { forecast(game, painter, lookahead) <= result }
+
+  proof forecast_is_zero_sum(game, lookahead)
   if painter != game.turn { return -outlook(game, game.turn, lookahead, -high, -low) }
   if lookahead == 0 or game.is_over() { return estimate(game, painter) }
 
-  var steps =
-    game.legal_moves().filter(move => not has_near_twin(game, move)).map(move => game.preview(move))
-
-  // Trying the promising moves first lets the search skip more of the others.
-  steps.sort_by_int(step => -step.receipt.net() - estimate(step.game, painter))
+  steps = steps_to_try(game)
+  spec exact = forecast(game, painter, lookahead)
+  proof the_steps_are_enough(game, steps, lookahead)
+  proof forecast_is_bounded(game, painter, lookahead)
 
   var best = -unbounded
-  for step in steps {
+  for index, step in steps {
+    invariant best < high and (best <= low or best <= exact)
+    invariant every done in 0..index { step_score(steps[done], painter, lookahead - 1) <= best }
+
     net = step.receipt.net()
     later = outlook(step.game, painter, lookahead - 1, max(low, best) - net, high - net)
     best = max(best, net + later)
@@ -73,6 +102,27 @@ fn outlook(game: Game, painter: Painter, lookahead: Size, low: Int, high: Int) -
   }
 
   best
+}
+
+// The most that the rest of a game could change a lead by, if every move stranded every panel.
+spec fn stake(game: Game) -> Int { 300 * panel_count * bare_count(game.surfaces) }
+
+fn steps_to_try(game: Game) -> List<Preview> {
+  claim are_steps_of(game, result)
+
+  moves = game.legal_moves().filter(move => not has_near_twin(game, move))
+  prove every move: Move {
+    moves.has(move) == (game.is_legal(game.turn, move) and not has_near_twin(game, move))
+  }
+
+  var steps = moves.map(move => game.preview(move))
+  prove every index in 0..moves.size { steps[index] == game.preview(moves[index]) }
+  prove every move in moves { steps.has(game.preview(move)) }
+  prove are_steps_of(game, steps)
+
+  // Trying the promising moves first lets the search skip more of the others.
+  steps.sort_by_int(step => -step.receipt.net() - estimate(step.game, game.turn))
+  steps
 }
 
 // Opening a pair on the far side comes to the same as opening it on the near side.

@@ -88,7 +88,7 @@ spec fn has_move(surfaces: Surfaces, shelf: Shelf) -> Bool {
   }
 }
 
-spec fn bare_count(surfaces: Surfaces) -> Int { surfaces.count(surface => surface is :bare(_)) }
+pub spec fn bare_count(surfaces: Surfaces) -> Int { surfaces.count(surface => surface is :bare(_)) }
 
 spec fn is_stocked(shelves: [Shelf; 2], color: Color) -> Bool {
   shelves[0][Int(color)] > 0 or shelves[1][Int(color)] > 0
@@ -164,6 +164,7 @@ pub fn Game.is_legal(self, painter: Painter, move: Move) -> Bool {
 pub fn Game.legal_moves(self) -> List<Move> {
   claim every move: Move { result.has(move) == @is_legal(@turn, move) }
   claim result.is_empty() == @is_over()
+  claim never panics
 
   var moves = List<Move>()
   for panel in 0..panel_count {
@@ -302,7 +303,10 @@ pub fn Game.paint(edit self, move: Move) -> Receipt {
   }
 
   // This sums up the change, for the proofs about the computer's search.
-  claim if succeeds { leads_to(old self, move, self) }
+  claim if succeeds {
+    leads_to(old self, move, self) and result.stranded.size <= panel_count
+  }
+
   claim if succeeds {
     @lead(old @turn) == (old self).lead(old @turn) + result.pay - 300 * result.stranded.size
   }
@@ -420,6 +424,7 @@ data Stroke { move: Move, painter: Painter, has_run_out: Bool }
 
 // Takes away the options that a stroke rules out, and returns the panels that this strands.
 fn restrict_panels(edit surfaces: Surfaces, truck: Truck, stroke: Stroke) -> List<Panel> {
+  claim result.size <= panel_count
   claim every panel in 0..panel_count {
     surfaces[panel] == restricted((old surfaces)[panel], panel, truck, stroke)
   }
@@ -508,6 +513,8 @@ pub fn Game.preview(self, move: Move) -> Preview {
   claim terminates
   claim leads_to(self, move, result.game)
   claim result.receipt.net() == result.game.lead(@turn) - @lead(@turn)
+  claim -penalty * panel_count <= result.receipt.net() <= 600
+  claim bare_count(result.game.surfaces) < bare_count(@surfaces)
 
   var game = self
   receipt = game.paint(move) catch _ { panic("a legal move isn't refused") }

@@ -22,18 +22,26 @@ const unbounded = 1_000_000
 // decides between moves that are worth the same.
 pub fn choose_move(game: Game, lookahead: Size, edit rng: random.Rng) -> Move? {
   claim (result is none) == game.is_over()
-  claim if result is some(chosen) { game.is_legal(game.turn, chosen) }
-  claim if result is some(chosen) {
-    every other: Move {
-      if game.is_legal(game.turn, other) {
-        score(game, other, lookahead) <= score(game, chosen, lookahead)
-      }
-    }
-  }
+  claim if result is some(chosen) { is_best(game, chosen, lookahead) }
+  claim terminates
 
   var moves = game.legal_moves()
   rng.shuffle(edit moves)
-  moves.max_by(move => worth(game, move, lookahead))
+  prove every move: Move { moves.has(move) == game.is_legal(game.turn, move) }
+  best = try moves.max_by(move => worth(game, move, lookahead))
+  prove every move in moves { score(game, move, lookahead) <= score(game, best, lookahead) } by {
+    prove worth(game, move, lookahead) <= worth(game, best, lookahead)
+  }
+
+  best
+}
+
+pub spec fn is_best(game: Game, move: Move, lookahead: Size) -> Bool {
+  game.is_legal(game.turn, move) and every other: Move {
+    if game.is_legal(game.turn, other) {
+      score(game, other, lookahead) <= score(game, move, lookahead)
+    }
+  }
 }
 
 // What a legal move adds to its painter's lead in wages, and so after its penalties, plus what they
@@ -76,6 +84,7 @@ fn worth(game: Game, move: Move, lookahead: Size) -> Int {
 // Works out the forecast by an alpha-beta search. The result is exact if it's between `low` and
 // `high`, and otherwise the forecast is at least as far outside them.
 fn outlook(game: Game, painter: Painter, lookahead: Size, low: Int, high: Int) -> Int {
+  decreases (lookahead, if painter == game.turn { 0 } else { 1 })
   proved require low < high
   proved require low < unbounded - stake(game) and high > stake(game) - unbounded
   claim if result > low { forecast(game, painter, lookahead) >= result }
@@ -175,6 +184,9 @@ spec fn offer(game: Game, painter: Painter, panel: Int) -> Int {
 // Returns the best pot for the painter whose pick it is, or none if the draft is over. It rehearses
 // a few quick games with each pot, so it notices when a color is worth keeping from its rival.
 pub fn choose_pot(truck: Truck, draft: Draft, rehearsals: Size, edit rng: random.Rng) -> PotIndex? {
+  claim (result is none) == (draft.turn() is none)
+  claim if result is some(pot) { draft.owners[pot] is none }
+
   painter = try draft.turn()
   shuffled_pots(draft, edit rng).max_by(pot => {
     var lead = 0

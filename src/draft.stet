@@ -111,3 +111,15 @@ pub fn Draft.shelf(self, painter: Painter) -> Shelf {
 
   shelf
 }
+
+pub proof fn each_painter_gets_paint(draft: Draft, painter: Painter) {
+  require draft.turn() is none
+  claim draft.shelf(painter).any(coats => coats > 0)
+
+  prove pots_of(draft.owners, painter) > 0
+
+  index = draft.owners.find_where(owner => owner == painter) else 0
+  prove draft.owners[index] == painter
+  prove draft.picked_coats(painter, draft.pots[index].color) > 0
+  prove draft.shelf(painter)[Int(draft.pots[index].color)] > 0
+}

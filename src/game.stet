@@ -1,7 +1,7 @@
 // The rules of painting: which moves are legal, what they do to other panels, and what they pay.
 part symmetry
 
-import ./draft { Color, Draft, Painter, Shelf, color_count }
+import ./draft { Color, Draft, Painter, Shelf, color_count, each_painter_gets_paint }
 import ./truck { Motif, Panel, Truck, design_count, mirror, panel_count }
 
 // What a painter is charged for each panel that they strand, in rupees.
@@ -120,6 +120,7 @@ pub fn Game.new(truck: Truck, player: Shelf, computer: Shelf, first: Painter) ->
 // Whoever picked first also paints first.
 pub fn Game.after_draft(truck: Truck, draft: Draft) -> Game {
   require draft.turn() is none
+  claim never panics
   claim result.truck == truck and result.turn == draft.first
   claim every surface in result.surfaces { surface is :bare(_) }
   claim every painter: Painter { result.wages(painter) == 0 }
@@ -129,6 +130,8 @@ pub fn Game.after_draft(truck: Truck, draft: Draft) -> Game {
     result.coats(painter, color) == draft.picked_coats(painter, color)
   }
 
+  proof each_painter_gets_paint(draft, :player)
+  proof each_painter_gets_paint(draft, :computer)
   Game(truck, draft.shelf(:player), draft.shelf(:computer), draft.first)
 }
 

@@ -69,19 +69,29 @@ fn Session.ask_for_pot(edit self, layout: Truck, picks: Draft) -> PotIndex {
 }
 
 fn Session.run_painting(edit self, edit game: Game) {
+  claim if succeeds { game.is_over() }
+
   while not game.is_over() {
     painter = game.turn
-    move = match painter {
-      :player => @ask_for_move(game)
-      :computer => computer.choose_move(game, @level.lookahead, edit @rng)
-        else panic("the painter whose turn it is has a move")
-    }
-
+    move = @next_move(game)
     receipt = game.paint(move) catch _ { panic("only a legal move is chosen") }
     Console.print(messages.move_made(game, painter, move, receipt))
     if game.turn == painter and not game.is_over() {
       Console.print(messages.passed_over(painter.rival()))
     }
+  }
+}
+
+fn Session.next_move(edit self, game: Game) -> Move {
+  claim if succeeds { game.is_legal(game.turn, result) }
+  claim if game.turn is :computer {
+    succeeds and computer.is_best(game, result, (old @level).lookahead)
+  }
+
+  match game.turn {
+    :player => @ask_for_move(game)
+    :computer => computer.choose_move(game, @level.lookahead, edit @rng)
+      else panic("the painter whose turn it is has a move")
   }
 }
 

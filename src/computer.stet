@@ -29,9 +29,7 @@ pub fn choose_move(game: Game, lookahead: Size, edit rng: random.Rng) -> Move? {
   rng.shuffle(edit moves)
   prove every move: Move { moves.has(move) == game.is_legal(game.turn, move) }
   best = try moves.max_by(move => worth(game, move, lookahead))
-  prove every move in moves { score(game, move, lookahead) <= score(game, best, lookahead) } by {
-    prove worth(game, move, lookahead) <= worth(game, best, lookahead)
-  }
+  prove every move in moves { score(game, move, lookahead) <= score(game, best, lookahead) }
 
   best
 }
@@ -90,7 +88,6 @@ fn outlook(game: Game, painter: Painter, lookahead: Size, low: Int, high: Int) -
   claim if result > low { forecast(game, painter, lookahead) >= result }
   claim if result < high { forecast(game, painter, lookahead) <= result }
 
-  proof forecast_is_zero_sum(game, lookahead)
   if painter != game.turn { return -outlook(game, game.turn, lookahead, -high, -low) }
   if lookahead == 0 or game.is_over() { return estimate(game, painter) }
 
@@ -126,7 +123,6 @@ fn steps_to_try(game: Game) -> List<Preview> {
 
   var steps = moves.map(move => game.preview(move))
   prove every index in 0..moves.size { steps[index] == game.preview(moves[index]) }
-  prove every move in moves { steps.has(game.preview(move)) }
   prove are_steps_of(game, steps)
 
   // Trying the promising moves first lets the search skip more of the others.

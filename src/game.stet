@@ -78,8 +78,6 @@ pub proof fn colors_differ_across_every_edge(game: Game, a: Panel, b: Panel) {
   claim if game.surfaces[a] is :painted(coat) and game.surfaces[b] is :painted(other) {
     coat.color != other.color
   }
-
-  truck.touching_is_sharing_an_edge(game.truck, a, b)
 }
 
 spec fn has_move(surfaces: Surfaces, shelf: Shelf) -> Bool {

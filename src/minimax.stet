@@ -21,11 +21,6 @@ spec fn are_steps_of(game: Game, steps: [Preview]) -> Bool {
     }
 }
 
-proof fn forecast_is_zero_sum(game: Game, lookahead: Int) {
-  require lookahead >= 0
-  claim forecast(game, :player, lookahead) == -forecast(game, :computer, lookahead)
-}
-
 proof fn no_move_beats_the_forecast(game: Game, move: Move, lookahead: Int) {
   require lookahead > 0, game.is_legal(game.turn, move)
   claim score(game, move, lookahead - 1) <= forecast(game, game.turn, lookahead)
@@ -64,7 +59,6 @@ proof fn forecast_is_bounded(game: Game, painter: Painter, lookahead: Int) {
 
   if lookahead > 0 and not game.is_over() {
     move = best_move(game, lookahead)
-    forecast_is_zero_sum(game, lookahead)
     forecast_is_bounded(game.preview(move).game, game.turn, lookahead - 1)
   }
 }
@@ -81,7 +75,6 @@ proof fn swapping_keeps_the_offers(a: Game, b: Game, pair: Panel, painter: Paint
   after = range_list(0, panel_count).map(panel => offer(b, painter, panel))
   prove after
     == before.with_item_at(pair, before[mirror(pair)]).with_item_at(mirror(pair), before[pair])
-  prove after.sum() == before.sum()
 }
 
 proof fn swapping_keeps_the_score(a: Game, b: Game, pair: Panel, move: Move, lookahead: Int) {
@@ -90,13 +83,10 @@ proof fn swapping_keeps_the_score(a: Game, b: Game, pair: Panel, move: Move, loo
   claim b.is_legal(b.turn, move.swapped(pair))
   claim score(a, move, lookahead) == score(b, move.swapped(pair), lookahead)
 
-  prove b.is_legal(b.turn, move.swapped(pair))
-
   next_a = a.preview(move).game
   next_b = b.preview(move.swapped(pair)).game
   game.swapping_lasts(a, b, pair, move, next_a, next_b)
   game.swapping_keeps_the_lead(a, b, pair, a.turn)
-  game.swapping_keeps_the_lead(next_a, next_b, pair, a.turn)
   swapping_keeps_the_forecast(next_a, next_b, pair, a.turn, lookahead)
 }
 
@@ -111,19 +101,18 @@ proof fn swapping_keeps_the_forecast(
   decreases (lookahead, 0)
   claim forecast(a, painter, lookahead) == forecast(b, painter, lookahead)
 
-  prove a.is_over() == b.is_over()
-
   if lookahead == 0 or a.is_over() {
     swapping_keeps_the_offers(a, b, pair, painter)
-    swapping_keeps_the_offers(a, b, pair, painter.rival())
   } else {
-    // Each game's best move does just as well, swapped, in the other.
+    // The best move in a does just as well, swapped, in b.
     swapping_keeps_the_score(a, b, pair, best_move(a, lookahead), lookahead - 1)
     no_move_beats_the_forecast(b, best_move(a, lookahead).swapped(pair), lookahead)
+
+    // The same goes the other way.
     swapping_keeps_the_score(b, a, pair, best_move(b, lookahead), lookahead - 1)
+
+    // So neither forecast is above the other.
     no_move_beats_the_forecast(a, best_move(b, lookahead).swapped(pair), lookahead)
-    forecast_is_zero_sum(a, lookahead)
-    forecast_is_zero_sum(b, lookahead)
   }
 }
 
@@ -150,6 +139,4 @@ proof fn the_steps_are_enough(start: Game, steps: [Preview], lookahead: Int) {
 
   kept = if has_near_twin(start, best) { best.swapped(best.panel) } else { best }
   prove start.is_legal(start.turn, kept) and not has_near_twin(start, kept)
-  prove steps.has(start.preview(kept))
-  prove step_score(start.preview(kept), start.turn, lookahead - 1) == exact
 }

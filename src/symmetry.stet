@@ -29,24 +29,6 @@ pub spec fn are_swapped(a: Game, b: Game, pair: Panel) -> Bool {
 pub proof fn a_bare_pair_is_symmetric(game: Game, pair: Panel) {
   require game.surfaces[pair] is :bare(_) and game.surfaces[mirror(pair)] is :bare(_)
   claim are_swapped(game, game, pair)
-
-  prove every color: Color {
-    game.surfaces[pair].allows(color) == game.surfaces[mirror(pair)].allows(color)
-  } by {
-    prove is_possible(game.truck, game.surfaces, game.shelves, pair, color)
-      == is_possible(game.truck, game.surfaces, game.shelves, mirror(pair), color)
-  }
-
-  same_options(game.surfaces[pair], game.surfaces[mirror(pair)])
-}
-
-proof fn same_options(a: Surface, b: Surface) {
-  require a is :bare(_) and b is :bare(_)
-  require every color: Color { a.allows(color) == b.allows(color) }
-  claim a == b
-
-  prove a.allows(:red) == b.allows(:red) and a.allows(:amber) == b.allows(:amber)
-  prove a.allows(:green) == b.allows(:green) and a.allows(:blue) == b.allows(:blue)
 }
 
 pub proof fn swapping_keeps_the_lead(a: Game, b: Game, pair: Panel, painter: Painter) {
@@ -54,14 +36,11 @@ pub proof fn swapping_keeps_the_lead(a: Game, b: Game, pair: Panel, painter: Pai
   claim a.lead(painter) == b.lead(painter)
 
   swapping_keeps_earnings(a.surfaces, b.surfaces, pair, painter)
-  swapping_keeps_earnings(a.surfaces, b.surfaces, pair, painter.rival())
 }
 
 proof fn swapping_keeps_earnings(a: Surfaces, b: Surfaces, pair: Panel, painter: Painter) {
   require surfaces_are_swapped(a, b, pair)
   claim earned(a, painter) == earned(b, painter)
-
-  prove b[..] == a.with_item_at(pair, a[mirror(pair)]).with_item_at(mirror(pair), a[pair])
 }
 
 proof fn swapping_keeps_a_move(
@@ -81,13 +60,6 @@ proof fn swapping_keeps_a_strokes_effect(a: Game, b: Game, pair: Panel, move: Mo
   claim surface_after(a, move, panel) == surface_after(b, move.swapped(pair), swapped(panel, pair))
 
   prove a.surfaces[panel] == b.surfaces[swapped(panel, pair)]
-  prove a.surfaces[mirror(panel)] == b.surfaces[mirror(swapped(panel, pair))]
-  prove a.truck.design(panel) == b.truck.design(swapped(panel, pair))
-  prove a.truck.design(move.panel) == b.truck.design(swapped(move.panel, pair))
-  prove (panel == move.panel) == (swapped(panel, pair) == swapped(move.panel, pair))
-  prove (panel == mirror(move.panel)) == (swapped(panel, pair) == mirror(swapped(move.panel, pair)))
-  prove a.coats(:player, move.color) == b.coats(:player, move.color)
-  prove a.coats(:computer, move.color) == b.coats(:computer, move.color)
 }
 
 // Swapped moves keep two games swapped.
@@ -105,10 +77,6 @@ pub proof fn swapping_lasts(a: Game, b: Game, pair: Panel, move: Move, next_a: G
   rival = Int(a.turn.rival())
   prove every painter: Painter, color: Color {
     next_a.coats(painter, color) == next_b.coats(painter, color)
-  }
-
-  prove every color: Color {
-    next_a.coats(a.turn.rival(), color) == next_b.coats(a.turn.rival(), color)
   }
 
   swapping_keeps_a_move(

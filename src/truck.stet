@@ -98,8 +98,6 @@ pub fn Design.touches(self, other: Design) -> Bool {
   // If the two meet at all, they do so at this design's nearest cell to the other's top corner.
   spec column = other.column.clamp(@column, @column + @width - 1)
   spec row = other.row.clamp(@row, @row + @height - 1)
-  prove has_cell(self, column, row)
-  prove if has_cell(other, column, row) { overlap(self, other) }
   prove if is_next_to(other, column, row) { share_edge(self, other) }
 
   shared_columns = min(@column + @width, other.column + other.width) - max(@column, other.column)
@@ -136,11 +134,7 @@ pub fn generate(edit rng: random.Rng) -> Truck {
     has_every_motif = Motif.all.all(motif => designs.any(design => design.motif == motif))
     if designs.size == design_count and has_every_motif {
       var array = [designs[0]; design_count]
-      for index, design in designs {
-        invariant every done in 0..index { array[done] == designs[done] }
-
-        array[index] = design
-      }
+      for index, design in designs { array[index] = design }
 
       return Truck(array)
     }

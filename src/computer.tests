@@ -105,6 +105,19 @@ test "it takes the pot whose rehearsals went best, and of those the fullest" {
   expect scores.get(pot) == scores.values().max()
 }
 
+test "in a rehearsal, both painters take the fullest pots and then look one move ahead" {
+  var rng = random.new(each(0..6))
+  layout = truck.generate(edit rng)
+  var picks = Draft(draft.deal(edit rng), :computer), replay = copy rng
+  lead = rehearse(layout, picks, 0, :computer, edit rng)
+
+  picks.pick(0)
+  while choose_pot(layout, picks, 0, edit replay) is some(pot) { picks.pick(pot) }
+  var game = Game.after_draft(layout, picks)
+  while choose_move(game, 1, edit replay) is some(move) { _ = game.paint(move) }
+  expect lead == game.wages(:computer) - game.wages(:player)
+}
+
 test "of two equally full pots, it takes the one that wins the game" {
   var rng = random.new(each(0..10))
   var picks = Draft(pots_holding([4, 3, 2, 3, 4, 3, 3, 4]), each(Painter.all))

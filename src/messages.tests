@@ -108,6 +108,11 @@ test "the payslip adds up" {
     """
 }
 
+test "the payslip has a row for finishing your own mirror" {
+  game = after(two_pairs_open(), [(9, :red)])
+  expect payslip(game).lines()[2] == "Own mirrors            200         0"
+}
+
 expect verdict(-100) == "The computer wins by Rs 100."
 expect verdict(0).starts_with("It's a draw.")
 expect rules().lines().all(line => line.size < 80)

@@ -1,5 +1,5 @@
 import random
-import ./fixtures { random_game }
+import ./fixtures { after, random_game, square_game }
 import ./game { Game, Move }
 
 test "a truck with painted, reserved, stranded and open panels" {
@@ -34,4 +34,13 @@ test "a picture names every panel, fits 80 columns, and says the same in color" 
   expect lines.all(line => line.size < 80)
   expect draw(game.truck, game.surfaces, true).map(line => without_escape_codes(line)) == lines
   for panel in 0..panel_count { expect lines.join("\n").count(truck.panel_name(panel)) == 1 }
+}
+
+test "paint, reservations and options are drawn in their own color" {
+  (color, ansi) = each((Color.red, 1), (Color.green, 2), (Color.amber, 3), (Color.blue, 4))
+  game = after(square_game([9, 9, 9, 9], [9, 9, 9, 9]), [(0, color)])
+  text = draw(game.truck, game.surfaces, true).join("\n")
+  expect text.contains("\u{1b}[0;30;10{ansi}m{color.name.upper_ascii()}")
+  expect text.contains("\u{1b}[0;9{ansi}m={color.name}")
+  expect text.contains("\u{1b}[0;9{ansi}m{color.name[..1]}")
 }

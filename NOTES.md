@@ -17,6 +17,7 @@
 ## Other rules
 - Every truck has at least one bird, one flower and one border.
 - A move that strands both panels of a pair is charged for each. Wages can go below zero.
+- The apprentice, journeyman and ustad look 0, 2 and 4 moves past their own. The apprentice drafts the fullest pot, and the others rehearse 4 and 12 games with each pot.
 - Equal wages are a draw.
 - A line that isn't a legal pick or move gets a reason, and costs no turn. An empty line is `show`.
 - `quit`, or the end of input, stops the game with no result and exit code 0. A bad option exits with 2, and input that can't be read with 1.

@@ -40,15 +40,26 @@ On a panel, `.a.b` means that amber and blue are still possible, `RED` that it's
 
 ## What's proved
 
-- Touching panels never share a color, and painted mirror panels always do. Working out which panels touch is only tested.
+- Panels that share an edge never share a color, and painted mirror panels always do. Only a shared edge counts as touching.
+- A generated truck's panels never overlap, and include a bird, a flower and a border.
+- The picks alternate, and no pot is taken twice. Each painter starts with no wages, and with just the paint in the pots that they picked.
 - A panel is stranded exactly when it has no possible color. It's charged once, to the move that removed its last option.
-- A move changes its painter's wages by the panel's rate, doubled for a rival's mirror, less Rs 300 for each panel that it strands. It leaves the rival's wages alone.
-- A move is refused only if it breaks a rule, and then nothing changes. Any other uses one of the painter's own coats.
-- While a panel can still be painted, the painter whose turn it is has a legal move.
-- The computer chooses a legal move with the highest score, where a score is the change in its wages, after penalties, plus its forecast for the rest of the game. The forecast is only tested.
+- A move changes its painter's wages by the panel's rate, doubled for a rival's mirror, less Rs 300 for each panel that it strands. It leaves the rival's wages alone. No other way of painting a panel pays as much as finishing a rival's mirror.
+- A move is refused only if it breaks a rule, and then nothing changes. Any other uses one of the painter's own coats. The reason for a refusal is true, though putting it into words is only tested.
+- After a move, the turn goes to the rival if they can paint, and otherwise stays. While a panel can still be painted, the painter whose turn it is has a legal move. Each move leaves fewer such panels, and the painting is finished only when there are none.
+- On its turn, the computer chooses a legal move with the highest score. A score is the change in its lead, after penalties, if both painters play their best for as many more moves as its level looks ahead. To that it adds a guess: a third of the difference between the pay that each painter then has on offer. Its search ends, and its shortcuts never change a score.
+- In the draft, the computer picks a free pot. Which one is only tested.
+
+These proofs don't rule out a crash, and say nothing about what's read or printed.
 
 ## What's only tested
 
-- Whole games, including whose turn it is and each motif's rate, against a slow model of the rules.
-- The computer's forecast, against a search with no shortcuts, and on a trap that it has to find.
-- Generating trucks, the draft, reading commands, and all that's printed.
+- All that whole games print, at each level. That covers passing your options to the computer, how far each level looks and how often it rehearses, making the move that was chosen, and saying who's passed over.
+- Each motif's rate, and whole games again, against a slow model of the rules.
+- That the computer drafts the pot whose rehearsals went best, finds a trap and beats random play.
+- That generating a truck finishes and fills each side, and dealing the pots.
+- Reading commands, the messages, the picture and its colors, and the exit codes.
+
+## What's checked as it runs
+
+A bug would stop the program if it previewed an illegal move, picked a pot that was taken, or started painting before the draft was over.

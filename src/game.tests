@@ -46,6 +46,17 @@ test "the last coat of a color strands the mirrors that wait for it" {
   expect (game.wages(:player), game.wages(:computer)) == (200, 200 - 600)
 }
 
+test "a stranded panel isn't blamed for a refusal" {
+  var game = square_game([2, 9, 9, 9], [1, 9, 9, 9])
+  game.play([(0, :red), (2, :red), (11, :red)])
+  expect game.surfaces[9] == :stranded(:player)
+  expect game.refusal(Move { panel: 12, color: :red }) == Refusal.out_of_paint
+
+  // A neighbor that really is red is still named.
+  expect game.refusal(Move { panel: 3, color: :red }) == Refusal.clashes_with(0)
+  expect game.refusal(Move { panel: 10, color: :red }) == Refusal.clashes_with(11)
+}
+
 test "you can't use your rival's paint, and a painter who can't move is passed over" {
   var game = square_game([9, 0, 0, 0], [0, 0, 0, 2])
   expect game.paint(Move { panel: 0, color: :blue }) fails Refusal.out_of_paint

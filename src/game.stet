@@ -194,15 +194,20 @@ fn can_move(surfaces: Surfaces, shelf: Shelf) -> Bool {
   surfaces.any(surface => Color.all.any(color => surface.allows(color) and shelf[Int(color)] > 0))
 }
 
+// The panel is waiting for its mirror's color, and can still take it.
+spec fn Game.is_reserved(self, panel: Panel, color: Color) -> Bool {
+  @surfaces[mirror(panel)].color() == color and @surfaces[panel].allows(color)
+}
+
 spec fn Game.is_true_reason(self, move: Move, reason: Refusal) -> Bool {
   match reason {
     :already_painted => @surfaces[move.panel] is :painted(_)
     :is_stranded => @surfaces[move.panel] is :stranded(_)
-    :reserved_for(color) => color != move.color and @surfaces[mirror(move.panel)].color() == color
+    :reserved_for(color) => color != move.color and @is_reserved(move.panel, color)
     :out_of_paint => @coats(@turn, move.color) == 0
     :clashes_with(other) => truck.side_of(other) == truck.side_of(move.panel)
       and @truck.designs_touch(move.panel, other)
-      and (@surfaces[other].color() == move.color or @surfaces[mirror(other)].color() == move.color)
+      and (@surfaces[other].color() == move.color or @is_reserved(other, move.color))
   }
 }
 

@@ -229,11 +229,16 @@ pub fn Game.refusal(self, move: Move) -> Refusal? {
 
   for other, surface in @surfaces {
     invariant every done in 0..other {
-      if @truck.designs_touch(move.panel, done) { @surfaces[done].color() != move.color }
+      if is_stocked(@shelves, move.color) and @truck.designs_touch(move.panel, done) {
+        @surfaces[done].color() != move.color
+      }
     }
 
     if @truck.designs_touch(move.panel, other) and surface.color() == move.color {
-      return :clashes_with(truck.panel_at(truck.side_of(move.panel), truck.design_index(other)))
+      neighbor = truck.panel_at(truck.side_of(move.panel), truck.design_index(other))
+
+      // A stranded neighbor has lost its reservation, because the color has run out.
+      if @surfaces[neighbor] is not :stranded(_) { return :clashes_with(neighbor) }
     }
   }
 

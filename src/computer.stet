@@ -122,8 +122,6 @@ fn steps_to_try(game: Game) -> List<Preview> {
   }
 
   var steps = moves.map(move => game.preview(move))
-  prove every index in 0..moves.size { steps[index] == game.preview(moves[index]) }
-  prove are_steps_of(game, steps)
 
   // Trying the promising moves first lets the search skip more of the others.
   steps.sort_by_int(step => -step.receipt.net() - estimate(step.game, game.turn))

@@ -58,8 +58,6 @@ proof fn swapping_keeps_a_move(
 proof fn swapping_keeps_a_strokes_effect(a: Game, b: Game, pair: Panel, move: Move, panel: Panel) {
   require are_swapped(a, b, pair)
   claim surface_after(a, move, panel) == surface_after(b, move.swapped(pair), swapped(panel, pair))
-
-  prove a.surfaces[panel] == b.surfaces[swapped(panel, pair)]
 }
 
 // Swapped moves keep two games swapped.

@@ -162,6 +162,14 @@ pub fn Game.is_legal(self, painter: Painter, move: Move) -> Bool {
   @surfaces[move.panel].allows(move.color) and @coats(painter, move.color) > 0
 }
 
+// This holds out of turn too, which is how the computer counts the pay on offer to its rival.
+pub proof fn legal_moves_follow_the_rules(game: Game, painter: Painter, move: Move) {
+  claim game.is_legal(painter, move)
+    == (game.surfaces[move.panel] is not :painted(_)
+      and is_possible(game.truck, game.surfaces, game.shelves, move.panel, move.color)
+      and game.coats(painter, move.color) > 0)
+}
+
 pub fn Game.legal_moves(self) -> List<Move> {
   claim every move: Move { result.has(move) == @is_legal(@turn, move) }
   claim result.is_empty() == @is_over()

@@ -105,7 +105,11 @@ pub fn Design.touches(self, other: Design) -> Bool {
   (shared_columns == 0 and shared_rows > 0) or (shared_rows == 0 and shared_columns > 0)
 }
 
-pub fn Truck.design(self, panel: Panel) -> Design { @designs[design_index(panel)] }
+pub fn Truck.design(self, panel: Panel) -> Design {
+  claim result == @designs[panel % design_count]
+
+  @designs[design_index(panel)]
+}
 
 // Says whether two panels touch, or would if they were on the same side.
 pub fn Truck.designs_touch(self, a: Panel, b: Panel) -> Bool { @design(a).touches(@design(b)) }

@@ -14,6 +14,13 @@ test "a truck with painted, reserved, stranded and open panels" {
 
 const expected_picture: [u8] = embed "../test/picture.txt"
 
+test "a mirror is drawn as stranded, and no longer as reserved, once its color runs out" {
+  game = after(square_game([1, 9, 9, 9], [1, 9, 9, 9]), [(0, :red), (8, :red)])
+  text = draw(game.truck, game.surfaces, false).join("\n")
+  expect text.count("|XXXXXX|") == 2
+  expect not text.contains("=red") and not text.contains("$red")
+}
+
 fn without_escape_codes(line: Str) -> Text {
   var text = ""
   for index, part in line.split('\u{1b}').list() {

@@ -58,7 +58,7 @@ These proofs don't rule out a crash, and say nothing about what's read or printe
 - Each motif's rate, and whole games again, against a slow model of the rules.
 - That the computer drafts the pot whose rehearsals went best, finds a trap and beats random play.
 - That generating a truck finishes and fills each side, and dealing the pots.
-- Reading commands, the messages, the picture and its colors, and the exit codes.
+- Reading commands, the messages, the payslip's rows, the picture and its colors, and the exit codes.
 
 ## What's checked as it runs
 

@@ -62,8 +62,7 @@ pub fn Draft.new(pots: [Pot; pot_count], first: Painter) -> Draft {
   Draft { pots, owners: [none; pot_count], first }
 }
 
-// Returns who picks next, or none when every pot is taken. The painters simply alternate, since the
-// first pick makes up for having to paint first.
+// Returns who picks next, or none when every pot is taken. The painters simply alternate.
 pub fn Draft.turn(self) -> Painter? {
   claim (result is none) == @owners.all(owner => owner is not none)
   claim if result is some(painter) {

@@ -1,11 +1,7 @@
 # Notes
 
 ## Open questions
-- **Does running out of paint remove an option?** SPEC.md doesn't say. Here it does: a color is possible only while either painter has a coat of it, so using the last coat can strand panels. That causes over 90% of strandings between two journeymen, so without it the penalty would be rare.
-- **Does a reserved panel restrict its neighbors before it's painted?** Here it does, since otherwise a reservation could be painted over from next door.
-- **May a painter pass?** Here only when they have no legal move. With free passes, no trap could be sprung.
-- **Should there always be enough paint to finish the truck?** Here about 1 deal in 80 has too little for nine pairs, so somebody is charged however well both play. Truck 9 is one. Such pots could be dealt again, which would change those seeds' games.
-- **Should going first be as good as going second?** Here it's a little worse, and it's the player's seat by default: between two journeymen, the first won 151 games of 400 and lost 226. The first picker could paint second instead.
+None.
 
 ## Rules that must always hold
 1. Touching panels never share a color.
@@ -15,13 +11,28 @@
 5. Finishing my rival's mirror pays more than any other way of painting that panel.
 6. I paint only with paint that I drafted, and a refused move costs me nothing.
 7. The game never gets stuck: it goes on until every panel is painted or stranded, and then it ends.
+8. After a take-back, paint, wages, reservations, stranded panels and their charges are exactly as they were on that turn.
+9. Hints, reviews and whatever I took back leave no trace in play: the computer answers just as if I'd typed only the picks and moves that stand.
+10. A hint is a legal move that no other outscores, penalties counted, and a review calls it good.
 
 ## Other rules
+- A color that both painters have run out of is no option, so using its last coat can strand panels.
+- A reserved panel restricts its neighbors before it's painted.
+- Nobody passes by choice. A painter is passed over only when they have no legal move.
+- A deal may have too little paint to finish the truck, as truck 9's does. It isn't dealt again.
+- The first picker paints first. Painting second, they won 222 of 322 games between journeymen, which is less fair.
 - Every truck has at least one bird, one flower and one border.
 - A move that strands both panels of a pair is charged for each. Wages can go below zero.
 - The apprentice, journeyman and ustad look 0, 2 and 4 moves past their own. The apprentice drafts the fullest pot, and the others rehearse 4 and 12 games with each pot.
 - Equal wages are a draw.
 - A line that isn't a legal pick or move gets a reason, and costs no turn. A stranded panel is never said to be reserved or to have claimed a color.
-- An empty line is `show`.
-- `quit`, or the end of input, stops the game with no result and exit code 0. A bad option exits with 2, input that can't be read with 1, and output that can't be written with 101, or 141 for a closed pipe.
+- An empty line is `show`, and `?` is `help`, at every prompt.
+- A hint scores moves as the ustad does, at every level, and a tie goes to the first move that `moves` lists. There's no hint in the draft or after the payslip.
+- `undo` takes back my last pick or move, and all that the computer did since, as far as my first pick. It then shows that turn as it first did.
+- `review` numbers my painting moves that still stand from 1. It rounds the gap between each one's score and its hint's to the nearest Rs 100, and calls the move good if that's 0.
+- `retry` takes one number, written just as `review` writes it, so not `03` or `+3`. It goes back to just before that move, and names only that move.
+- After the payslip the program waits for `review`, `undo`, `retry`, `help`, `show` or `quit`. Any other line is told that the game is over. A take-back reopens the game.
+- If I've had a hint or a take-back, the payslip ends with a count of both. Each hint that named a move counts, even a repeat, and each `undo` or `retry` that went back counts as one. The counts never go down, and cost no wages.
+- Coaching doesn't slow a game that doesn't use it, and reviewing a whole game takes a few seconds at most.
+- `quit`, or the end of input, exits with 0. Before the payslip, or after a take-back has reopened the game, that leaves it unfinished, with no result. A bad option exits with 2, input that can't be read with 1, and output that can't be written with 101, or 141 for a closed pipe.
 - The same seed, options and input repeat the same game.

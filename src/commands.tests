@@ -9,6 +9,7 @@ expect parse("1") == Command.pick(0)
 expect parse("8") == Command.pick(7)
 expect parse("  ") == Command.show
 expect parse("Moves") == Command.moves
+expect parse(" Hint ") == Command.hint
 expect parse("?") == Command.help
 expect parse("QUIT") == Command.quit
 

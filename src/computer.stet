@@ -34,6 +34,26 @@ pub fn choose_move(game: Game, lookahead: Size, edit rng: random.Rng) -> Move? {
   best
 }
 
+// Returns the best move without leaving anything to chance: a tie goes to the first that's listed.
+pub fn first_best_move(game: Game, lookahead: Size) -> Move {
+  require not game.is_over()
+
+  moves = game.legal_moves()
+  var best = 0, top = worth(game, moves[0], lookahead)
+  for index in 1..moves.size {
+    // The search can give up on a move as soon as it's known to be no better.
+    step = game.preview(moves[index])
+    net = step.receipt.net()
+    later = outlook(step.game, game.turn, lookahead, top - net, unbounded)
+    if net + later > top {
+      best = index
+      top = net + later
+    }
+  }
+
+  moves[best]
+}
+
 pub spec fn is_best(game: Game, move: Move, lookahead: Size) -> Bool {
   game.is_legal(game.turn, move) and every other: Move {
     if game.is_legal(game.turn, other) {

@@ -57,6 +57,20 @@ test "it chooses as well as a plain search does" {
   expect choose_move(game, 2, edit rng) is none
 }
 
+test "the first best move is the first that a plain search scores highest" {
+  var rng = random.new(each(0..12))
+  var game = random_game(edit rng)
+  while rng.choice(game.legal_moves()) is some(random_move) {
+    moves = game.legal_moves()
+    lookahead = if moves.size <= 6 { 4 } else if moves.size <= 24 { 2 } else { rng.below(2) }
+    leads =
+      moves.map(move => plain_lead(after(game, [(move.panel, move.color)]), game.turn, lookahead))
+    expect moves.find(first_best_move(game, lookahead))
+      == leads.find_where(lead => lead == leads.max())
+    _ = game.paint(random_move)
+  }
+}
+
 test "even the apprentice beats random play" {
   var wins = 0
   for seed in 0..100 {

@@ -3,6 +3,7 @@ import cli
 import io
 import random
 import terminal
+import ./coach
 import ./commands { Command }
 import ./computer { Level }
 import ./draft { Draft, Painter, PotIndex }
@@ -55,7 +56,7 @@ fn Session.ask_for_pot(edit self, layout: Truck, picks: Draft) -> PotIndex {
     match @ask("Pick a pot by its number. Each coat paints one panel.") {
       some(:pick(pot)) if picks.owners[pot] is none => return pot
       some(:pick(pot)) => Console.print("Pot {pot + 1} is taken.")
-      some(:paint(_)) => Console.print("Painting starts when all the pots are taken.")
+      some(:paint(_) | :hint) => Console.print("Painting starts when all the pots are taken.")
       some(:moves) => Console.print(messages.pots(picks))
       some(:show) => {
         @show_truck(layout, game.unpainted)
@@ -109,6 +110,7 @@ fn Session.ask_for_move(edit self, game: Game) -> Move {
         Console.print(messages.move_refused(move, reason))
       }
       some(:moves) => Console.print(messages.legal_moves(game))
+      some(:hint) => Console.print(messages.hint(coach.hint(game)))
       some(:show) => @show_game(game)
       some(:help) => Console.print(messages.rules())
       some(:quit) => fail WalkedOut {}

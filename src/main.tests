@@ -81,6 +81,7 @@ fn Dialogue.pick(edit self, layout: Truck, picks: Draft, pot: PotIndex) {
   @aside(pot_prompt, "moves", pots)
   @aside(pot_prompt, "", "{drawing(layout, game.unpainted)}\n{pots}")
   @aside(pot_prompt, "n1 red", "Painting starts when all the pots are taken.")
+  @aside(pot_prompt, "hint", "Painting starts when all the pots are taken.")
   @aside(pot_prompt, "9", "That isn't a pot's number. Type help for the rules.")
   for index, owner in picks.owners {
     if owner is not none {
@@ -272,4 +273,32 @@ test "only a terminal gets color, unless NO_COLOR is set" with scenarios {
 test "bad options are refused" with scenarios {
   arguments = each("--seed -1", "--seed 4294967296", "--level wizard", "extra")
   with_tool(() => { expect run_command(arguments).exit_code == 2 })
+}
+
+// Plays a game, and returns what followed each line that was typed. `lines` has a comma after each
+// line but the last.
+fn replies(arguments: Str, lines: Str) -> List<Text> {
+  run = run_command(arguments, input: lines.replace(",", "\n") + "\n")
+  expect run.exit_code == 0 and run.stderr == ""
+
+  var parts: List<Text> = [""]
+  for line in run.stdout.lines() {
+    if line == pot_prompt or line == move_prompt {
+      parts.push("")
+    } else {
+      parts[parts.size - 1].add("{line}\n")
+    }
+  }
+
+  parts.split_off(1)
+}
+
+test "a hint names the ustad's move, and costs no turn" with scenarios {
+  set_time_limit(120s)
+  with_tool(() => {
+    said = replies("--seed 21", "5,1,7,3,hint,Hint,n5 red,N1 amber,hint")
+    expect said[4] == "The ustad would paint N5 red.\n" and said[5] == said[4]
+    expect said[6].starts_with("You paint the border N5 red")
+    expect said[8] == "The ustad would paint N3 green.\n"
+  })
 }

@@ -120,6 +120,10 @@ pub fn legal_moves(game: Game) -> Text {
   lines.join("\n")
 }
 
+fn move_name(move: Move) -> Text { "{panel_name(move.panel)} {move.color.name}" }
+
+pub fn hint(move: Move) -> Text { "The ustad would paint {move_name(move)}." }
+
 pub fn payslip(game: Game) -> Text {
   lines = [
     payslip_row("Wages, in rupees", painter => label(painter)),

@@ -10,6 +10,7 @@ expect parse("8") == Command.pick(7)
 expect parse("  ") == Command.show
 expect parse("Moves") == Command.moves
 expect parse(" Hint ") == Command.hint
+expect parse(" UNDO ") == Command.undo
 expect parse("?") == Command.help
 expect parse("QUIT") == Command.quit
 

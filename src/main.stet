@@ -8,6 +8,7 @@ import ./commands { Command }
 import ./computer { Level }
 import ./draft { Draft, Painter, PotIndex }
 import ./game { Game, Move }
+import ./history { History, PaintTurn, PickTurn, Position, Turn }
 import ./messages
 import ./picture
 import ./truck { Truck }
@@ -24,7 +25,16 @@ Options is cli.Cli { seed as "--seed N", level as "--level" }
 // The player quit, or their input ended.
 type WalkedOut {}
 
-unique type Session { input: io.Reader, rng: random.Rng, level: Level, in_color: Bool }
+// The player took a turn back, so play has to start again from where that turn began.
+type WentBack { to: Position }
+
+unique type Session {
+  input: io.Reader,
+  rng: random.Rng,
+  level: Level,
+  in_color: Bool,
+  history: History,
+}
 
 fn Session.ask(edit self, prompt: Str) -> Command? {
   Console.print(prompt)
@@ -35,6 +45,16 @@ fn Session.ask(edit self, prompt: Str) -> Command? {
 fn Session.show_truck(self, layout: Truck, surfaces: game.Surfaces) {
   Console.print("")
   for line in picture.draw(layout, surfaces, @in_color) { Console.print(line) }
+}
+
+fn Session.undo(edit self) {
+  if @history.undo() is some(turn) { go_back(turn) }
+  Console.print("There's nothing to take back.")
+}
+
+fn go_back(turn: Turn) {
+  Console.print(messages.taken_back(turn))
+  fail WentBack { to: turn.start() }
 }
 
 fn Session.run_draft(edit self, layout: Truck, edit picks: Draft) {
@@ -54,7 +74,10 @@ fn Session.ask_for_pot(edit self, layout: Truck, picks: Draft) -> PotIndex {
   Console.print("\n{messages.pots(picks)}")
   loop {
     match @ask("Pick a pot by its number. Each coat paints one panel.") {
-      some(:pick(pot)) if picks.owners[pot] is none => return pot
+      some(:pick(pot)) if picks.owners[pot] is none => {
+        @history.record(:pick(PickTurn { draft: picks, rng: @rng, pot }))
+        return pot
+      }
       some(:pick(pot)) => Console.print("Pot {pot + 1} is taken.")
       some(:paint(_) | :hint) => Console.print("Painting starts when all the pots are taken.")
       some(:moves) => Console.print(messages.pots(picks))
@@ -62,6 +85,7 @@ fn Session.ask_for_pot(edit self, layout: Truck, picks: Draft) -> PotIndex {
         @show_truck(layout, game.unpainted)
         Console.print(messages.pots(picks))
       }
+      some(:undo) => @undo()
       some(:help) => Console.print(messages.rules())
       some(:quit) => fail WalkedOut {}
       none => Console.print("That isn't a pot's number. Type help for the rules.")
@@ -106,12 +130,17 @@ fn Session.ask_for_move(edit self, game: Game) -> Move {
   loop {
     match @ask("Your move? Type a panel and a color, or moves, help or quit.") {
       some(:paint(move)) => {
-        reason = game.refusal(move) else return move
+        reason = game.refusal(move) else {
+          @history.record(:paint(PaintTurn { game, rng: @rng, move }))
+          return move
+        }
+
         Console.print(messages.move_refused(move, reason))
       }
       some(:moves) => Console.print(messages.legal_moves(game))
       some(:hint) => Console.print(messages.hint(coach.hint(game)))
       some(:show) => @show_game(game)
+      some(:undo) => @undo()
       some(:help) => Console.print(messages.rules())
       some(:quit) => fail WalkedOut {}
       some(:pick(_)) | none => Console.print("That isn't a move. One looks like N3 red.")
@@ -119,23 +148,49 @@ fn Session.ask_for_move(edit self, game: Game) -> Move {
   }
 }
 
+fn Session.play_from(edit self, layout: Truck, position: Position) {
+  @rng = position.rng
+  var duel = match position.stage {
+    :drafting(start) => {
+      var picks = copy start
+      @run_draft(layout, edit picks)
+      Game.after_draft(layout, picks)
+    }
+    :painting(game) => game
+  }
+
+  @run_painting(edit duel)
+  @show_truck(layout, duel.surfaces)
+  Console.print("\n{messages.payslip(duel)}")
+}
+
 fn play(options: Options) {
   seed = options.seed else u32(Random.below(100_000))
   var rng = random.new(seed)
   layout = truck.generate(edit rng)
-  var picks = Draft(draft.deal(edit rng), if options.second { :computer } else { :player })
+  picks = Draft(draft.deal(edit rng), if options.second { :computer } else { :player })
   in_color = terminal.palette(:output) is not (:plain | :no_color)
-  var session = Session { input: io.stdin(), rng, level: options.level, in_color }
+  var session = Session {
+    input: io.stdin(),
+    rng,
+    level: options.level,
+    in_color,
+    history: History(),
+  }
 
   Console.print("PANELS OF THE TRUCK - truck {seed}, against the {options.level.name}\n")
   Console.print(messages.rules())
   session.show_truck(layout, game.unpainted)
-  session.run_draft(layout, edit picks)
 
-  var duel = Game.after_draft(layout, picks)
-  session.run_painting(edit duel)
-  session.show_truck(layout, duel.surfaces)
-  Console.print("\n{messages.payslip(duel)}")
+  var position = Position { stage: :drafting(picks), rng }
+  loop {
+    session.play_from(layout, position) catch WentBack(back) {
+      position = back.to
+      continue
+    }
+
+    return
+  }
 }
 
 fn main() -> u8 {

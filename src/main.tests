@@ -302,3 +302,40 @@ test "a hint names the ustad's move, and costs no turn" with scenarios {
     expect said[8] == "The ustad would paint N3 green.\n"
   })
 }
+
+const nothing_to_take_back = "There's nothing to take back.\n"
+
+// The pots or the truck that a reply ends with, without the picks and moves that led to it.
+fn last_view(reply: Str) -> Text { "\n{reply.split_text("\n\n").last() else panic("no view")}" }
+
+test "undo takes back picks as far as the first, and the computer then picks as it did"
+    with scenarios {
+  set_time_limit(120s)
+  with_tool(() => {
+    said = replies("--seed 8 --second", "undo,hint,1, UNDO ,6,undo,1,undo,undo,quit")
+    pots = """
+
+      [1] red x4          [3] amber x2        [5] green x3        [7] blue x4
+      [2] red x2          [4] amber x2        [6] green x3        (rival's blue x3)
+
+      """
+    expect said[0] == nothing_to_take_back and said[8] == nothing_to_take_back
+    expect said[1] == "Painting starts when all the pots are taken.\n"
+    expect said[2].contains("The computer takes pot 6") and said[6] == said[2]
+    expect said[3] == "You take back pot 1.\n{pots}" and said[7] == said[3]
+    expect said[4].contains("The computer takes pot 7")
+    expect said[5] == "You take back pot 6.\n{pots}"
+  })
+}
+
+test "undo goes out of the painting and into the draft" with scenarios {
+  arguments = "--seed 3 --level apprentice --second"
+  with_tool(() => {
+    said = replies(arguments, "7,1,3,8,N1 red,undo,undo,undo,8,5,N1 red")
+    expect said[5] == "You take back N1 red.\n{last_view(said[3])}"
+    expect said[6] == "You take back pot 8.\n{last_view(said[2])}"
+    expect said[7] == "You take back pot 3.\n{last_view(said[1])}"
+    expect said[9].contains("The computer paints the bird N2 amber")
+    expect said[8..] == replies(arguments, "7,1,8,5,N1 red")[2..]
+  })
+}

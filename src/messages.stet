@@ -1,6 +1,7 @@
 // The words that the player reads: the rules, the pots, each move's pay and the final wages.
 import ./draft { Color, Draft, Painter, PotIndex }
 import ./game { Game, Job, Move, Receipt, Refusal, penalty }
+import ./history { Turn }
 import ./truck { Motif, panel_count, panel_name }
 
 pub fn rules() -> Text {
@@ -123,6 +124,13 @@ pub fn legal_moves(game: Game) -> Text {
 fn move_name(move: Move) -> Text { "{panel_name(move.panel)} {move.color.name}" }
 
 pub fn hint(move: Move) -> Text { "The ustad would paint {move_name(move)}." }
+
+pub fn taken_back(turn: Turn) -> Text {
+  match turn {
+    :pick(pick) => "You take back pot {pick.pot + 1}."
+    :paint(paint) => "You take back {move_name(paint.move)}."
+  }
+}
 
 pub fn payslip(game: Game) -> Text {
   lines = [

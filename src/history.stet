@@ -1,0 +1,38 @@
+// The player's picks and moves that still stand, each with all that's needed to go back to it.
+import random
+import ./draft { Draft, PotIndex }
+import ./game { Game, Move }
+
+pub type Stage = drafting(Draft) | painting(Game)
+
+// All that the rest of a game depends on. It includes the computer's random numbers, so that play
+// goes on from here in the same way every time.
+pub data Position { stage: Stage, rng: random.Rng }
+
+// A turn of the player's: how things stood when it began, and what they chose.
+pub type Turn = pick(PickTurn) | paint(PaintTurn)
+pub data PickTurn { draft: Draft, rng: random.Rng, pot: PotIndex }
+pub data PaintTurn { game: Game, rng: random.Rng, move: Move }
+
+pub fn Turn.start(self) -> Position {
+  match self {
+    :pick(turn) => Position { stage: :drafting(turn.draft), rng: turn.rng }
+    :paint(turn) => Position { stage: :painting(turn.game), rng: turn.rng }
+  }
+}
+
+pub type History { pub readonly picks: List<PickTurn>, pub readonly moves: List<PaintTurn> }
+
+pub fn History.new() -> History { History { picks: [], moves: [] } }
+
+pub fn History.record(edit self, take turn: Turn) {
+  match take turn {
+    :pick(pick) => @picks.push(pick)
+    :paint(move) => @moves.push(move)
+  }
+}
+
+// Takes back the last turn and returns it, or returns none if there isn't one.
+pub fn History.undo(edit self) -> Turn? {
+  if @moves.pop() is some(move) { :paint(move) } else { :pick(try @picks.pop()) }
+}

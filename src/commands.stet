@@ -3,7 +3,7 @@ import ./draft { Color, PotIndex }
 import ./game { Move }
 import ./truck { DesignIndex, Panel, Side }
 
-pub type Command = pick(PotIndex) | paint(Move) | moves | hint | undo | show | help | quit
+pub type Command = pick(PotIndex) | paint(Move) | moves | hint | undo | review | show | help | quit
 
 // Returns none if the line isn't a command. Case and extra spaces don't matter.
 pub fn parse(line: [u8]) -> Command? {
@@ -13,6 +13,7 @@ pub fn parse(line: [u8]) -> Command? {
     ["moves"] => :moves
     ["hint"] => :hint
     ["undo"] => :undo
+    ["review"] => :review
     ["help"] | ["?"] => :help
     ["quit"] => :quit
     [number] => :pick(try PotIndex.of(try position(number)))

@@ -11,6 +11,7 @@ expect parse("  ") == Command.show
 expect parse("Moves") == Command.moves
 expect parse(" Hint ") == Command.hint
 expect parse(" UNDO ") == Command.undo
+expect parse("Review") == Command.review
 expect parse("?") == Command.help
 expect parse("QUIT") == Command.quit
 

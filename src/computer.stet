@@ -90,7 +90,7 @@ spec fn largest(scores: [Int]) -> Int {
   if scores.size == 1 { scores[0] } else { max(scores[0], largest(scores[1..])) }
 }
 
-fn worth(game: Game, move: Move, lookahead: Size) -> Int {
+pub fn worth(game: Game, move: Move, lookahead: Size) -> Int {
   require game.is_legal(game.turn, move)
   claim result == score(game, move, lookahead)
 

@@ -47,6 +47,13 @@ fn Session.show_truck(self, layout: Truck, surfaces: game.Surfaces) {
   for line in picture.draw(layout, surfaces, @in_color) { Console.print(line) }
 }
 
+fn Session.review(self) {
+  if @history.moves.is_empty() { Console.print("You haven't painted anything yet.") }
+  for index, turn in @history.moves {
+    Console.print(messages.move_reviewed(index + 1, turn.move, coach.review(turn.game, turn.move)))
+  }
+}
+
 fn Session.undo(edit self) {
   if @history.undo() is some(turn) { go_back(turn) }
   Console.print("There's nothing to take back.")
@@ -86,6 +93,7 @@ fn Session.ask_for_pot(edit self, layout: Truck, picks: Draft) -> PotIndex {
         Console.print(messages.pots(picks))
       }
       some(:undo) => @undo()
+      some(:review) => @review()
       some(:help) => Console.print(messages.rules())
       some(:quit) => fail WalkedOut {}
       none => Console.print("That isn't a pot's number. Type help for the rules.")
@@ -141,6 +149,7 @@ fn Session.ask_for_move(edit self, game: Game) -> Move {
       some(:hint) => Console.print(messages.hint(coach.hint(game)))
       some(:show) => @show_game(game)
       some(:undo) => @undo()
+      some(:review) => @review()
       some(:help) => Console.print(messages.rules())
       some(:quit) => fail WalkedOut {}
       some(:pick(_)) | none => Console.print("That isn't a move. One looks like N3 red.")

@@ -82,6 +82,7 @@ fn Dialogue.pick(edit self, layout: Truck, picks: Draft, pot: PotIndex) {
   @aside(pot_prompt, "", "{drawing(layout, game.unpainted)}\n{pots}")
   @aside(pot_prompt, "n1 red", "Painting starts when all the pots are taken.")
   @aside(pot_prompt, "hint", "Painting starts when all the pots are taken.")
+  @aside(pot_prompt, "review", "You haven't painted anything yet.")
   @aside(pot_prompt, "9", "That isn't a pot's number. Type help for the rules.")
   for index, owner in picks.owners {
     if owner is not none {
@@ -293,13 +294,15 @@ fn replies(arguments: Str, lines: Str) -> List<Text> {
   parts.split_off(1)
 }
 
-test "a hint names the ustad's move, and costs no turn" with scenarios {
+test "a hint names the ustad's move, and a review compares each move with it" with scenarios {
   set_time_limit(120s)
   with_tool(() => {
-    said = replies("--seed 21", "5,1,7,3,hint,Hint,n5 red,N1 amber,hint")
+    said = replies("--seed 21", "5,1,7,3,hint,Hint,n5 red,N1 amber,hint,review")
     expect said[4] == "The ustad would paint N5 red.\n" and said[5] == said[4]
     expect said[6].starts_with("You paint the border N5 red")
     expect said[8] == "The ustad would paint N3 green.\n"
+    expect said[9].lines()
+      == ["Move 1, N5 red: good.", "Move 2, N1 amber: N6 amber was better by about Rs 300."]
   })
 }
 
@@ -331,11 +334,12 @@ test "undo takes back picks as far as the first, and the computer then picks as 
 test "undo goes out of the painting and into the draft" with scenarios {
   arguments = "--seed 3 --level apprentice --second"
   with_tool(() => {
-    said = replies(arguments, "7,1,3,8,N1 red,undo,undo,undo,8,5,N1 red")
+    said = replies(arguments, "7,1,3,8,N1 red,undo,undo,undo,8,5,review,N1 red")
     expect said[5] == "You take back N1 red.\n{last_view(said[3])}"
     expect said[6] == "You take back pot 8.\n{last_view(said[2])}"
     expect said[7] == "You take back pot 3.\n{last_view(said[1])}"
     expect said[9].contains("The computer paints the bird N2 amber")
-    expect said[8..] == replies(arguments, "7,1,8,5,N1 red")[2..]
+    expect said[10] == "You haven't painted anything yet.\n"
+    expect said[8..] == replies(arguments, "7,1,8,5,review,N1 red")[2..]
   })
 }

@@ -1,4 +1,5 @@
 // The words that the player reads: the rules, the pots, each move's pay and the final wages.
+import ./coach { Remark }
 import ./draft { Color, Draft, Painter, PotIndex }
 import ./game { Game, Job, Move, Receipt, Refusal, penalty }
 import ./history { Turn }
@@ -124,6 +125,15 @@ pub fn legal_moves(game: Game) -> Text {
 fn move_name(move: Move) -> Text { "{panel_name(move.panel)} {move.color.name}" }
 
 pub fn hint(move: Move) -> Text { "The ustad would paint {move_name(move)}." }
+
+pub fn move_reviewed(number: Int, move: Move, remark: Remark) -> Text {
+  opinion = match remark {
+    :good => "good"
+    :beaten_by(better, gap) => "{move_name(better)} was better by about {rupees(gap)}"
+  }
+
+  "Move {number}, {move_name(move)}: {opinion}."
+}
 
 pub fn taken_back(turn: Turn) -> Text {
   match turn {

@@ -94,6 +94,13 @@ test "the list of moves counts penalties, and warns of them" {
   expect lines.has("N5 flower  red -1000!    blue 200")
 }
 
+test "a review's line calls a move good, or names a better one" {
+  expect move_reviewed(1, Move { panel: 4, color: :red }, :good) == "Move 1, N5 red: good."
+  remark = Remark.beaten_by(Move { panel: 6, color: :green }, 1200)
+  expect move_reviewed(2, Move { panel: 10, color: :blue }, remark)
+    == "Move 2, F2 blue: N7 green was better by about Rs 1,200."
+}
+
 test "the payslip adds up" {
   game =
     after(square_game([2, 0, 0, 0], [2, 0, 0, 1]), [(0, :red), (9, :red), (2, :red), (4, :blue)])

@@ -3,17 +3,29 @@ import ./draft { Color, PotIndex }
 import ./game { Move }
 import ./truck { DesignIndex, Panel, Side }
 
-pub type Command = pick(PotIndex) | paint(Move) | moves | hint | undo | review | show | help | quit
+pub type Command =
+  | pick(PotIndex)
+  | paint(Move)
+  | moves
+  | hint
+  | undo
+  | review
+  | retry(number: Int?)  // none unless it's followed by just one number
+  | show
+  | help
+  | quit
 
 // Returns none if the line isn't a command. Case and extra spaces don't matter.
 pub fn parse(line: [u8]) -> Command? {
-  text = (try line.utf8()).lower_ascii()
+  text = line.utf8_lossy().lower_ascii()
   match text.words().list() {
     [] | ["show"] => :show
     ["moves"] => :moves
     ["hint"] => :hint
     ["undo"] => :undo
     ["review"] => :review
+    ["retry", word] => :retry(move_number(word))
+    ["retry", ..] => :retry(none)
     ["help"] | ["?"] => :help
     ["quit"] => :quit
     [number] => :pick(try PotIndex.of(try position(number)))
@@ -22,7 +34,12 @@ pub fn parse(line: [u8]) -> Command? {
   }
 }
 
-// Players count from 1, and nothing that they count needs a second digit.
+// A move's number has to be written as a review writes it, with no sign or leading zero.
+fn move_number(word: Str) -> Int? {
+  if word.starts_with("0") { none } else { word.parse_digits(10) }
+}
+
+// Players count from 1, and no pot or panel needs a second digit.
 fn position(word: Str) -> Int? {
   if word.size == 1 and word[0] is '1'..='9' { Int(word[0] - '1') } else { none }
 }

@@ -15,10 +15,20 @@ expect parse("Review") == Command.review
 expect parse("?") == Command.help
 expect parse("QUIT") == Command.quit
 
+expect parse("Retry  4") == Command.retry(4)
+expect parse("retry 10") == Command.retry(10)
+
+test "retry has no number unless there's just one, written as a review writes it" {
+  rest = each("", "0", "04", "+4", "-4", "4,", "4.0", "1 2", "red", "99999999999999999999")
+  expect parse("retry {rest}") == Command.retry(none)
+  expect parse(concat(["retry ", [255]])) == Command.retry(none)
+}
+
 test "near misses aren't commands" {
   expect parse(each("0", "9", "-1", "99999999999999999999", "quit now", "n1", "red")) is none
   expect parse(each("n0 red", "n10 red", "n red", "x1 red", "é1 red", "né red")) is none
   expect parse(each("n1 pink", "n1 reddish", "n1 red red")) is none
+  expect parse(each("hint me", "undo 2", "review 1", "retry3")) is none
   expect parse([255, ' ', 'r']) is none
 }
 

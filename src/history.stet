@@ -36,3 +36,11 @@ pub fn History.record(edit self, take turn: Turn) {
 pub fn History.undo(edit self) -> Turn? {
   if @moves.pop() is some(move) { :paint(move) } else { :pick(try @picks.pop()) }
 }
+
+// Takes back a move, counting from 1, and all the later ones. Returns that move's turn, or none if
+// there's no such move.
+pub fn History.retry(edit self, number: Int) -> Turn? {
+  if not (1 <= number <= @moves.size) { return none }
+  @moves.truncate(number)
+  @undo()
+}

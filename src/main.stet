@@ -59,6 +59,11 @@ fn Session.undo(edit self) {
   Console.print("There's nothing to take back.")
 }
 
+fn Session.retry(edit self, typed: Int?) {
+  if typed is some(number) and @history.retry(number) is some(turn) { go_back(turn) }
+  Console.print("Retry which move? Type review to see their numbers.")
+}
+
 fn go_back(turn: Turn) {
   Console.print(messages.taken_back(turn))
   fail WentBack { to: turn.start() }
@@ -94,6 +99,7 @@ fn Session.ask_for_pot(edit self, layout: Truck, picks: Draft) -> PotIndex {
       }
       some(:undo) => @undo()
       some(:review) => @review()
+      some(:retry(number)) => @retry(number)
       some(:help) => Console.print(messages.rules())
       some(:quit) => fail WalkedOut {}
       none => Console.print("That isn't a pot's number. Type help for the rules.")
@@ -150,6 +156,7 @@ fn Session.ask_for_move(edit self, game: Game) -> Move {
       some(:show) => @show_game(game)
       some(:undo) => @undo()
       some(:review) => @review()
+      some(:retry(number)) => @retry(number)
       some(:help) => Console.print(messages.rules())
       some(:quit) => fail WalkedOut {}
       some(:pick(_)) | none => Console.print("That isn't a move. One looks like N3 red.")

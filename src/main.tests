@@ -83,6 +83,7 @@ fn Dialogue.pick(edit self, layout: Truck, picks: Draft, pot: PotIndex) {
   @aside(pot_prompt, "n1 red", "Painting starts when all the pots are taken.")
   @aside(pot_prompt, "hint", "Painting starts when all the pots are taken.")
   @aside(pot_prompt, "review", "You haven't painted anything yet.")
+  @aside(pot_prompt, "retry 1", "Retry which move? Type review to see their numbers.")
   @aside(pot_prompt, "9", "That isn't a pot's number. Type help for the rules.")
   for index, owner in picks.owners {
     if owner is not none {
@@ -341,5 +342,33 @@ test "undo goes out of the painting and into the draft" with scenarios {
     expect said[9].contains("The computer paints the bird N2 amber")
     expect said[10] == "You haven't painted anything yet.\n"
     expect said[8..] == replies(arguments, "7,1,8,5,review,N1 red")[2..]
+  })
+}
+
+const retry_which = "Retry which move? Type review to see their numbers.\n"
+
+test "a take-back frees stranded panels, and retry takes only a number from the review"
+    with scenarios {
+  set_time_limit(120s)
+  with_tool(() => {
+    said = replies(
+      "--seed 1672 --level apprentice",
+      "5,2,1,4,N2 red,F9 red,N6 red,n9 r,review,undo,N9 red,"
+        + "retry 5,retry 0,retry,retry 04,retry 1 2,Retry  4,review,retry 1,review",
+    )
+    expect said[7].contains("That strands F2, F6! You pay Rs 600.")
+    expect said[8].lines() == [
+      "Move 1, N2 red: N7 red was better by about Rs 200.",
+      "Move 2, F9 red: good.",
+      "Move 3, N6 red: N8 green was better by about Rs 200.",
+      "Move 4, N9 red: N3 amber was better by about Rs 600.",
+    ]
+    expect said[9] == "You take back N9 red.\n{last_view(said[6])}"
+    expect said[10] == said[7]
+    expect said[11..16].all(reply => reply == retry_which)
+    expect said[16] == said[9]
+    expect said[17].lines() == said[8].lines()[..3]
+    expect said[18] == "You take back N2 red.\n{last_view(said[3])}"
+    expect said[19].starts_with("You haven't painted anything yet.")
   })
 }

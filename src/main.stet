@@ -22,7 +22,7 @@ data Options {
 
 Options is cli.Cli { seed as "--seed N", level as "--level" }
 
-// The player quit, or their input ended.
+// The player quit before the game was over.
 type WalkedOut {}
 
 // The player took a turn back, so play has to start again from where that turn began.
@@ -36,9 +36,10 @@ unique type Session {
   history: History,
 }
 
+// The end of input counts as quitting.
 fn Session.ask(edit self, prompt: Str) -> Command? {
   Console.print(prompt)
-  line = @input.read_line() else fail WalkedOut {}
+  line = @input.read_line() else return :quit
   commands.parse(line)
 }
 
@@ -164,6 +165,28 @@ fn Session.ask_for_move(edit self, game: Game) -> Move {
   }
 }
 
+fn Session.show_payslip(self, game: Game) {
+  @show_truck(game.truck, game.surfaces)
+  Console.print("\n{messages.payslip(game)}")
+}
+
+fn Session.run_game_over(edit self, game: Game) {
+  @show_payslip(game)
+  loop {
+    match @ask("Game over. Type review, undo, retry and a number, or quit.") {
+      some(:show) => @show_payslip(game)
+      some(:undo) => @undo()
+      some(:review) => @review()
+      some(:retry(number)) => @retry(number)
+      some(:help) => Console.print(messages.rules())
+      some(:quit) => break
+      some(:pick(_) | :paint(_) | :moves | :hint) | none => Console.print("The game is over.")
+    }
+  }
+
+  Console.print("Khuda hafiz!")
+}
+
 fn Session.play_from(edit self, layout: Truck, position: Position) {
   @rng = position.rng
   var duel = match position.stage {
@@ -176,8 +199,7 @@ fn Session.play_from(edit self, layout: Truck, position: Position) {
   }
 
   @run_painting(edit duel)
-  @show_truck(layout, duel.surfaces)
-  Console.print("\n{messages.payslip(duel)}")
+  @run_game_over(duel)
 }
 
 fn play(options: Options) {

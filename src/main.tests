@@ -19,6 +19,10 @@ fn blind_input() -> Text {
   every_pot + moves
 }
 
+// What a game printed up to the end of its payslip. The rest of a blind input is refused after
+// that.
+fn up_to_payslip(output: Str) -> Str { output.cut_text(end_prompt).0 }
+
 fn number_in(word: Str) -> Int {
   word.trim_suffix(".").replace(",", "").to_int() else panic("expected an amount")
 }
@@ -43,7 +47,8 @@ test "a whole game ends with wages that match the moves that were announced" wit
 
     player = announced_wages(run.stdout, "You paint ", "! You pay ")
     rival = announced_wages(run.stdout, "The computer paints ", "! The computer pays ")
-    [total, verdict] = run.stdout.lines().last_items(2) else panic("expected a payslip")
+    [total, verdict] =
+      up_to_payslip(run.stdout).lines().last_items(2) else panic("expected a payslip")
     expect total.words().list() == ["Total", player.with_commas(), rival.with_commas()]
     expect verdict.starts_with("You win") == (player > rival)
     expect verdict.starts_with("The computer wins") == (player < rival)
@@ -55,6 +60,7 @@ data Dialogue { typed: Text = "", printed: Text = "" }
 
 const pot_prompt = "Pick a pot by its number. Each coat paints one panel."
 const move_prompt = "Your move? Type a panel and a color, or moves, help or quit."
+const end_prompt = "Game over. Type review, undo, retry and a number, or quit."
 
 fn Dialogue.print(edit self, text: Str) { @printed.add("{text}\n") }
 
@@ -114,6 +120,21 @@ fn Dialogue.paint(edit self, duel: Game, move: Move) {
   @answer(move_prompt, typed_move(move))
 }
 
+// The player asks every question and tries to play on, and then quits.
+fn Dialogue.leave(edit self, duel: Game) {
+  ending = "{drawing(duel.truck, duel.surfaces)}\n\n{messages.payslip(duel)}"
+  @print(ending)
+  for line in ["hint", "moves", "N1 red", "3", "again"] {
+    @aside(end_prompt, line, "The game is over.")
+  }
+
+  @aside(end_prompt, "help", messages.rules())
+  @aside(end_prompt, "show", ending)
+  @aside(end_prompt, "", ending)
+  @aside(end_prompt, "retry 17", "Retry which move? Type review to see their numbers.")
+  @aside(end_prompt, "quit", "Khuda hafiz!")
+}
+
 // How hard the computer should think at each level. This doesn't read the program's own table.
 table Rival  | option: Str          | lookahead: Size | rehearsals: Size {
   apprentice | "--level apprentice" | 0               | 0
@@ -162,7 +183,7 @@ fn expected_game(seed: u32, rival: Rival, first: Painter) -> Dialogue {
     previous = painter
   }
 
-  dialogue.print("{drawing(layout, duel.surfaces)}\n\n{messages.payslip(duel)}")
+  dialogue.leave(duel)
   dialogue
 }
 
@@ -226,7 +247,8 @@ test "mistakes and questions cost no turn" with scenarios {
       "--level apprentice --seed 8",
       input: "n1 red\n" + noise + blind_input().replace("N2 red\n", noise + "N2 red\n"),
     ).stdout
-    expect noisy.lines().last_items(24) == plain.lines().last_items(24)
+    expect up_to_payslip(noisy).lines().last_items(24)
+      == up_to_payslip(plain).lines().last_items(24)
     for message in [
       "Painting starts when all the pots are taken.",
       "That isn't a pot's number.",
@@ -285,7 +307,7 @@ fn replies(arguments: Str, lines: Str) -> List<Text> {
 
   var parts: List<Text> = [""]
   for line in run.stdout.lines() {
-    if line == pot_prompt or line == move_prompt {
+    if line == pot_prompt or line == move_prompt or line == end_prompt {
       parts.push("")
     } else {
       parts[parts.size - 1].add("{line}\n")
@@ -370,5 +392,67 @@ test "a take-back frees stranded panels, and retry takes only a number from the 
     expect said[17].lines() == said[8].lines()[..3]
     expect said[18] == "You take back N2 red.\n{last_view(said[3])}"
     expect said[19].starts_with("You haven't painted anything yet.")
+  })
+}
+
+test "after the payslip, the end of input says goodbye" with scenarios {
+  with_tool(() => {
+    said = replies(
+      "--seed 9 --level apprentice",
+      "1,3,2,4,N1 red,F1 red,N3 red,N5 amber,F3 red,F5 amber,N9 amber,F9 amber,"
+        + "hint,moves,N1 red,3,help,show,retry 17",
+    )
+    expect said[11].ends_with("You win by Rs 500. Shabash!\n")
+    expect said[12..16].all(reply => reply == "The game is over.\n")
+    expect said[16] == "{messages.rules()}\n"
+    expect said[17].contains("far side") and said[11].ends_with(said[17])
+    expect said[18..] == [retry_which, "Khuda hafiz!\n"]
+  })
+}
+
+test "a finished game can be reviewed, and retried to a different end" with scenarios {
+  set_time_limit(120s)
+  with_tool(() => {
+    said = replies(
+      "--seed 31 --level apprentice",
+      "3,8,4,2,N5 red,N7 amber,F7 amber,N1 amber,N3 red,N6 blue,F1 amber,N9 blue,"
+        + "review,retry 5,hint,N3 amber,N6 blue,F1 amber,N9 blue,F3 amber,quit",
+    )
+    expect said[11].ends_with("The computer wins by Rs 800.\n")
+    expect said[12].lines() == [
+      "Move 1, N5 red: N7 amber was better by about Rs 200.",
+      "Move 2, N7 amber: good.",
+      "Move 3, F7 amber: good.",
+      "Move 4, N1 amber: good.",
+      "Move 5, N3 red: N3 amber was better by about Rs 300.",
+      "Move 6, N6 blue: N2 blue was better by about Rs 200.",
+      "Move 7, F1 amber: N2 blue was better by about Rs 200.",
+      "Move 8, N9 blue: good.",
+    ]
+    expect said[13] == "You take back N3 red.\n{last_view(said[7])}"
+    expect said[14] == "The ustad would paint N3 amber.\n"
+    expect said[19].ends_with("You win by Rs 200. Shabash!\n")
+    expect said[20] == "Khuda hafiz!\n"
+  })
+}
+
+test "a take-back reopens the game, one move at a time when the computer was passed over"
+    with scenarios {
+  with_tool(() => {
+    said = replies(
+      "--seed 207 --level apprentice",
+      "5,6,3,1,N3 red,N2 amber,N4 red,N6 amber,N1 green,F1 green,N5 green,N9 green,F5 green,"
+        + "F9 green,undo,F9 green,retry 10,undo,F5 green,F9 green,hint,,undo,quit",
+    )
+    expect said[13].ends_with("The computer wins by Rs 1,300.\n")
+    expect said[14] == "You take back F9 green.\n{last_view(said[12])}"
+    expect said[15] == said[13]
+    expect said[16] == said[14]
+    expect said[17] == "You take back F5 green.\n{last_view(said[11])}"
+    expect said[18] == said[12]
+    expect said[19] == said[13]
+    expect said[20] == "The game is over.\n"
+    expect said[21].contains("far side") and said[19].ends_with(said[21])
+    expect said[22..] == [said[14], "You leave the truck unfinished. Khuda hafiz!\n"]
   })
 }

@@ -1,4 +1,5 @@
-// The player's picks and moves that still stand, each with all that's needed to go back to it.
+// The player's picks and moves that still stand, each with all that's needed to go back to it, and
+// how much coaching they've had.
 import random
 import ./draft { Draft, PotIndex }
 import ./game { Game, Move }
@@ -21,9 +22,16 @@ pub fn Turn.start(self) -> Position {
   }
 }
 
-pub type History { pub readonly picks: List<PickTurn>, pub readonly moves: List<PaintTurn> }
+pub type History {
+  pub readonly picks: List<PickTurn>,
+  pub readonly moves: List<PaintTurn>,
+  pub readonly hints: Size,
+  pub readonly take_backs: Size,
+}
 
-pub fn History.new() -> History { History { picks: [], moves: [] } }
+pub fn History.new() -> History { History { picks: [], moves: [], hints: 0, take_backs: 0 } }
+
+pub fn History.count_hint(edit self) { @hints += 1 }
 
 pub fn History.record(edit self, take turn: Turn) {
   match take turn {
@@ -34,7 +42,9 @@ pub fn History.record(edit self, take turn: Turn) {
 
 // Takes back the last turn and returns it, or returns none if there isn't one.
 pub fn History.undo(edit self) -> Turn? {
-  if @moves.pop() is some(move) { :paint(move) } else { :pick(try @picks.pop()) }
+  turn: Turn = if @moves.pop() is some(move) { :paint(move) } else { :pick(try @picks.pop()) }
+  @take_backs += 1
+  turn
 }
 
 // Takes back a move, counting from 1, and all the later ones. Returns that move's turn, or none if

@@ -153,7 +153,10 @@ fn Session.ask_for_move(edit self, game: Game) -> Move {
         Console.print(messages.move_refused(move, reason))
       }
       some(:moves) => Console.print(messages.legal_moves(game))
-      some(:hint) => Console.print(messages.hint(coach.hint(game)))
+      some(:hint) => {
+        @history.count_hint()
+        Console.print(messages.hint(coach.hint(game)))
+      }
       some(:show) => @show_game(game)
       some(:undo) => @undo()
       some(:review) => @review()
@@ -168,6 +171,9 @@ fn Session.ask_for_move(edit self, game: Game) -> Move {
 fn Session.show_payslip(self, game: Game) {
   @show_truck(game.truck, game.surfaces)
   Console.print("\n{messages.payslip(game)}")
+  if @history.hints > 0 or @history.take_backs > 0 {
+    Console.print("Hints: {@history.hints}. Take-backs: {@history.take_backs}.")
+  }
 }
 
 fn Session.run_game_over(edit self, game: Game) {

@@ -431,7 +431,7 @@ test "a finished game can be reviewed, and retried to a different end" with scen
     ]
     expect said[13] == "You take back N3 red.\n{last_view(said[7])}"
     expect said[14] == "The ustad would paint N3 amber.\n"
-    expect said[19].ends_with("You win by Rs 200. Shabash!\n")
+    expect said[19].ends_with("You win by Rs 200. Shabash!\nHints: 1. Take-backs: 1.\n")
     expect said[20] == "Khuda hafiz!\n"
   })
 }
@@ -446,13 +446,26 @@ test "a take-back reopens the game, one move at a time when the computer was pas
     )
     expect said[13].ends_with("The computer wins by Rs 1,300.\n")
     expect said[14] == "You take back F9 green.\n{last_view(said[12])}"
-    expect said[15] == said[13]
+    expect said[15] == "{said[13]}Hints: 0. Take-backs: 1.\n"
     expect said[16] == said[14]
     expect said[17] == "You take back F5 green.\n{last_view(said[11])}"
     expect said[18] == said[12]
-    expect said[19] == said[13]
+    expect said[19] == "{said[13]}Hints: 0. Take-backs: 3.\n"
     expect said[20] == "The game is over.\n"
     expect said[21].contains("far side") and said[19].ends_with(said[21])
     expect said[22..] == [said[14], "You leave the truck unfinished. Khuda hafiz!\n"]
+  })
+}
+
+test "each hint that names a move counts, and nothing that's refused does" with scenarios {
+  with_tool(() => {
+    said = replies(
+      "--seed 9 --level apprentice",
+      "undo,hint,1,3,2,4,N1 red,F1 red,N3 red,N5 amber,F3 red,F5 amber,N9 amber,"
+        + "retry 8,hint,hint,F9 amber,hint,show,undo,F9 amber",
+    )
+    expect said[16].ends_with("You win by Rs 500. Shabash!\nHints: 2. Take-backs: 0.\n")
+    expect said[18].ends_with("You win by Rs 500. Shabash!\nHints: 2. Take-backs: 0.\n")
+    expect said[20].ends_with("You win by Rs 500. Shabash!\nHints: 2. Take-backs: 1.\n")
   })
 }

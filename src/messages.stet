@@ -19,6 +19,7 @@ pub fn rules() -> Text {
                  =red mirrors your panel      $red mirrors the computer's
     Type:        a pot's number, a move such as N3 red (or n3 r),
                  moves, show, help or quit
+    Coaching:    hint, undo, review, or retry 3 to go back to your third move
     """
 }
 

@@ -128,3 +128,8 @@ test "the rules quote the rates and the penalty" {
   expect rules().contains("A border /\\/ pays Rs 100, a flower (@) Rs 200 and a bird Rs 300.")
   expect rules().contains("no possible color costs you Rs 300.")
 }
+
+test "the rules end with the coaching commands" {
+  expect rules().lines().last()
+    == "Coaching:    hint, undo, review, or retry 3 to go back to your third move"
+}

@@ -301,7 +301,10 @@ test "bad options are refused" with scenarios {
 
 // Plays a game, and returns what followed each line that was typed. `lines` has a comma after each
 // line but the last.
-fn replies(arguments: Str, lines: Str) -> List<Text> {
+fn replies(arguments: Str, lines: Str) -> List<Text> { copy screens(arguments, lines)[1..] }
+
+// The same, starting with what's printed before the first prompt.
+fn screens(arguments: Str, lines: Str) -> List<Text> {
   run = run_command(arguments, input: lines.replace(",", "\n") + "\n")
   expect run.exit_code == 0 and run.stderr == ""
 
@@ -314,7 +317,7 @@ fn replies(arguments: Str, lines: Str) -> List<Text> {
     }
   }
 
-  parts.split_off(1)
+  parts
 }
 
 test "a hint names the ustad's move, and a review compares each move with it" with scenarios {
@@ -467,5 +470,95 @@ test "each hint that names a move counts, and nothing that's refused does" with 
     expect said[16].ends_with("You win by Rs 500. Shabash!\nHints: 2. Take-backs: 0.\n")
     expect said[18].ends_with("You win by Rs 500. Shabash!\nHints: 2. Take-backs: 0.\n")
     expect said[20].ends_with("You win by Rs 500. Shabash!\nHints: 2. Take-backs: 1.\n")
+  })
+}
+
+// The picks or moves that a reply to `moves` offers.
+fn choices_in(listing: Str) -> List<Text> {
+  var choices = List<Text>()
+  for line in listing.lines() {
+    for word in line.words() {
+      if word.starts_with("[") { choices.push(word[1..2]) }
+      if line[0] is 'N' | 'F' and Color.from_name(word) is not none {
+        choices.push("{line[..2]} {word}")
+      }
+    }
+  }
+
+  choices
+}
+
+// A game with coaching. Each reply that it expects comes from a fresh game, in which nothing is
+// typed but the picks and moves that stand.
+data Lesson {
+  arguments: Text,
+  standing: List<Text> = [],
+  typed: List<Text> = [],
+  expected: List<Text> = [],
+  hints: Int = 0,
+  take_backs: Int = 0,
+}
+
+// What the fresh game prints for the last choice that stands, and then for one question.
+fn Lesson.fresh(self, question: Str) -> (Text, Text) {
+  var lines = copy @standing
+  lines.push(question)
+  said = screens(@arguments, lines.join(","))
+  (said[@standing.size], said[@standing.size + 1])
+}
+
+fn Lesson.say(edit self, line: Str, reply: Str) {
+  @typed.push(line)
+  @expected.push(reply)
+}
+
+fn Lesson.choose(edit self, choice: Str) {
+  @standing.push(choice)
+  var reply = @fresh("moves").0
+  if reply.contains("Wages, in rupees") and @hints + @take_backs > 0 {
+    reply.add("Hints: {@hints}. Take-backs: {@take_backs}.\n")
+  }
+
+  @say(choice, reply)
+}
+
+// Types a line that should leave only the first `kept` choices standing.
+fn Lesson.go_back(edit self, line: Str, kept: Size) {
+  name = if kept < 4 { "pot {@standing[kept]}" } else { @standing[kept] }
+  @standing.truncate(kept)
+  @take_backs += 1
+  @say(line, "You take back {name}.\n{last_view(@fresh("moves").0)}")
+}
+
+fn Lesson.act(edit self, edit whim: random.Rng) {
+  choices = choices_in(@fresh("moves").1)
+  move_count = @standing.size - 4  // The player has four picks.
+  roll = whim.below(12)
+  if roll == 0 and move_count > 0 {
+    number = whim.between(1, move_count)
+    @go_back("retry {number}", 3 + number)
+  } else if (roll <= 2 or choices.is_empty()) and not @standing.is_empty() {
+    @go_back("undo", @standing.size - 1)
+  } else if roll <= 5 and move_count >= 0 and choices.size <= 12 {
+    // A hint takes too long here while there are more moves than that.
+    @hints += 1
+    @say("hint", @fresh("hint").1)
+  } else {
+    @choose(whim.choice(choices) else panic("there's a choice"))
+  }
+}
+
+test "hints and take-backs leave no trace in play" with scenarios {
+  set_time_limit(120s)
+  seed = each(0..4)
+  arguments = "--level apprentice --seed {seed} {each("", "--second")}"
+  with_tool(() => {
+    var lesson = Lesson { arguments }, whim = random.new(seed)
+    while lesson.typed.size < 40 or not lesson.expected.any(reply => reply.contains("Wages, in")) {
+      lesson.act(edit whim)
+    }
+
+    expect lesson.take_backs > 0
+    expect replies(arguments, lesson.typed.join(","))[..lesson.typed.size] == lesson.expected
   })
 }

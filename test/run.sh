@@ -2,15 +2,7 @@
 set -eu
 # Plays whole games against the built program, $PROGRAM, at every level.
 
-# Tries every pot and then every move, which is enough to finish any game.
-{
-  seq 1 8
-  for number in $(seq 1 9); do
-    for side in N F; do
-      for color in red amber green blue; do echo "$side$number $color"; done
-    done
-  done
-} > moves
+sh "$(dirname "$0")/blind_input.sh" > moves
 
 for level in apprentice journeyman ustad; do
   for seed in 0 8 4294967295; do

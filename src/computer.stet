@@ -37,13 +37,21 @@ pub fn choose_move(game: Game, lookahead: Size, edit rng: random.Rng) -> Move? {
 // Returns the best move without leaving anything to chance: a tie goes to the first that's listed.
 pub fn first_best_move(game: Game, lookahead: Size) -> Move {
   require not game.is_over()
+  claim is_best(game, result, lookahead) and is_first_with_its_score(game, result, lookahead)
+  claim terminates
 
   moves = game.legal_moves()
   var best = 0, top = worth(game, moves[0], lookahead)
   for index in 1..moves.size {
+    invariant 0 <= best < index and top == score(game, moves[best], lookahead)
+    invariant every done in 0..index { score(game, moves[done], lookahead) <= top }
+    invariant every earlier in 0..best { score(game, moves[earlier], lookahead) < top }
+
     // The search can give up on a move as soon as it's known to be no better.
     step = game.preview(moves[index])
     net = step.receipt.net()
+    proof forecast_is_bounded(step.game, game.turn, lookahead)
+    proof forecast_is_bounded(game.preview(moves[best]).game, game.turn, lookahead)
     later = outlook(step.game, game.turn, lookahead, top - net, unbounded)
     if net + later > top {
       best = index
@@ -62,9 +70,19 @@ pub spec fn is_best(game: Game, move: Move, lookahead: Size) -> Bool {
   }
 }
 
+// Each legal move that's listed before this one scores less.
+pub spec fn is_first_with_its_score(game: Game, move: Move, lookahead: Size) -> Bool {
+  moves = game.legal_moves()
+  any at in 0..moves.size {
+    moves[at] == move and every earlier in 0..at {
+      score(game, moves[earlier], lookahead) < score(game, move, lookahead)
+    }
+  }
+}
+
 // What a legal move adds to its painter's lead in wages, and so after its penalties, plus what they
 // stand to gain afterwards.
-spec fn score(game: Game, move: Move, lookahead: Int) -> Int {
+pub spec fn score(game: Game, move: Move, lookahead: Int) -> Int {
   require game.is_legal(game.turn, move), lookahead >= 0
   decreases (lookahead, 1)
 

@@ -28,12 +28,21 @@ pub type History {
   pub readonly hints: Size,
   pub readonly take_backs: Size,
 }
+  claim every method { @hints >= old @hints and @take_backs >= old @take_backs }
 
 pub fn History.new() -> History { History { picks: [], moves: [], hints: 0, take_backs: 0 } }
 
-pub fn History.count_hint(edit self) { @hints += 1 }
+pub fn History.count_hint(edit self) {
+  claim self == History { ..old self, hints: old @hints + 1 }
+
+  @hints += 1
+}
 
 pub fn History.record(edit self, take turn: Turn) {
+  claim @picks == if turn is :pick(pick) { old @picks + [pick] } else { old @picks }
+  claim @moves == if turn is :paint(move) { old @moves + [move] } else { old @moves }
+  claim @hints == old @hints and @take_backs == old @take_backs
+
   match take turn {
     :pick(pick) => @picks.push(pick)
     :paint(move) => @moves.push(move)
@@ -42,6 +51,17 @@ pub fn History.record(edit self, take turn: Turn) {
 
 // Takes back the last turn and returns it, or returns none if there isn't one.
 pub fn History.undo(edit self) -> Turn? {
+  // The turn is just as it was recorded, and the earlier ones stay as they are.
+  claim match result {
+    some(:paint(move)) => old @moves == @moves + [move] and @picks == old @picks
+    some(:pick(pick)) =>
+      old @picks == @picks + [pick] and (old @moves).is_empty() and @moves.is_empty()
+    none => (old @picks).is_empty() and (old @moves).is_empty() and self == old self
+  }
+
+  claim @hints == old @hints
+  claim @take_backs == old @take_backs + if result is none { 0 } else { 1 }
+
   turn: Turn = if @moves.pop() is some(move) { :paint(move) } else { :pick(try @picks.pop()) }
   @take_backs += 1
   turn
@@ -50,6 +70,16 @@ pub fn History.undo(edit self) -> Turn? {
 // Takes back a move, counting from 1, and all the later ones. Returns that move's turn, or none if
 // there's no such move.
 pub fn History.retry(edit self, number: Int) -> Turn? {
+  claim if 1 <= number <= (old @moves).size {
+    result == Turn.paint((old @moves)[number - 1])
+      and @moves == (old @moves)[..number - 1]
+      and @take_backs == old @take_backs + 1
+  } else {
+    result is none and self == old self
+  }
+
+  claim @picks == old @picks and @hints == old @hints
+
   if not (1 <= number <= @moves.size) { return none }
   @moves.truncate(number)
   @undo()

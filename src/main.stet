@@ -84,6 +84,13 @@ fn Session.run_draft(edit self, layout: Truck, edit picks: Draft) {
 }
 
 fn Session.ask_for_pot(edit self, layout: Truck, picks: Draft) -> PotIndex {
+  // Whatever is asked, the computer's random numbers are left alone, and only the pick is recorded.
+  claim @rng == old @rng
+  claim if succeeds {
+    @history.picks == old @history.picks + [PickTurn { draft: picks, rng: @rng, pot: result }]
+      and @history.moves == old @history.moves
+  }
+
   Console.print("\n{messages.pots(picks)}")
   loop {
     match @ask("Pick a pot by its number. Each coat paints one panel.") {
@@ -141,6 +148,13 @@ fn Session.show_game(self, game: Game) {
 }
 
 fn Session.ask_for_move(edit self, game: Game) -> Move {
+  // Whatever is asked, the computer's random numbers are left alone, and only the move is recorded.
+  claim @rng == old @rng
+  claim if succeeds {
+    @history.moves == old @history.moves + [PaintTurn { game, rng: @rng, move: result }]
+      and @history.picks == old @history.picks
+  }
+
   @show_game(game)
   loop {
     match @ask("Your move? Type a panel and a color, or moves, help or quit.") {

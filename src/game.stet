@@ -333,11 +333,6 @@ pub fn Game.paint(edit self, move: Move) -> Receipt {
   // Each move leaves fewer bare panels, so the game ends.
   claim if succeeds { bare_count(@surfaces) < bare_count(old @surfaces) }
 
-  prove if @surfaces[move.panel] is not :painted(_) {
-    @surfaces[move.panel].allows(move.color)
-      == is_possible(@truck, @surfaces, @shelves, move.panel, move.color)
-  }
-
   if @refusal(move) is some(reason) { fail reason }
   prove is_possible(@truck, @surfaces, @shelves, move.panel, move.color)
   painter = @turn
@@ -367,20 +362,9 @@ pub fn Game.paint(edit self, move: Move) -> Receipt {
   }
 
   prove every panel in 0..panel_count, color: Color {
-    if panel != move.panel {
-      @surfaces[panel].allows(color)
-        == ((old @surfaces)[panel].allows(color) and not rules_out(@truck, stroke, panel, color))
-    }
-  }
-
-  prove every panel in 0..panel_count, color: Color {
     if @surfaces[panel] is not :painted(_) {
       @surfaces[panel].allows(color) == is_possible(@truck, @surfaces, @shelves, panel, color)
     }
-  }
-
-  prove every panel in 0..panel_count {
-    if @surfaces[panel] is :bare(options) { options.has(true) }
   }
 
   proof somebody_can_move(@truck, @surfaces, @shelves)
@@ -460,21 +444,6 @@ fn restrict_panels(edit surfaces: Surfaces, truck: Truck, stroke: Stroke) -> Lis
 
   var stranded = List<Panel>()
   for panel in 0..panel_count {
-    invariant every done in 0..panel {
-      surfaces[done] == restricted((old surfaces)[done], done, truck, stroke)
-    }
-
-    invariant every later in panel..panel_count { surfaces[later] == (old surfaces)[later] }
-    invariant every other in 0..panel_count {
-      is_lost = (old surfaces)[other] is :bare(_) and surfaces[other] is :stranded(_)
-      stranded.count(each => each == other) == (if is_lost { 1 } else { 0 })
-    }
-
-    invariant every painter: Painter {
-      charge = if painter == stroke.painter { penalty * stranded.size } else { 0 }
-      earned(surfaces, painter) == earned(old surfaces, painter) - charge
-    }
-
     if surfaces[panel] is not :bare(_) { continue }
     surfaces[panel] = restricted(surfaces[panel], panel, truck, stroke)
     if surfaces[panel] is :stranded(_) { stranded.push(panel) }

@@ -27,9 +27,9 @@ None.
 - Equal wages are a draw.
 - A line that isn't a legal pick or move gets a reason, and costs no turn. A stranded panel is never said to be reserved or to have claimed a color.
 - An empty line is `show`, and `?` is `help`, at every prompt.
-- A hint scores moves as the ustad does, at every level, and a tie goes to the first move that `moves` lists. There's no hint in the draft or after the payslip.
-- `undo` takes back my last pick or move, and all that the computer did since, as far as my first pick. It then shows that turn as it first did.
-- `review` numbers my painting moves that still stand from 1. It rounds the gap between each one's score and its hint's to the nearest Rs 100, and calls the move good if that's 0.
+- Of equally good moves, a hint names the first that `moves` lists. There's no hint in the draft or after the payslip.
+- A take-back shows the pots, or the truck and standings, as that turn first did. What the computer did before my first pick stays.
+- `review` numbers my painting moves that still stand from 1. It works in the draft too, where it says that I haven't painted anything yet.
 - `retry` takes one number, written just as `review` writes it, so not `03` or `+3`. It goes back to just before that move, and names only that move.
 - After the payslip the program waits for `review`, `undo`, `retry`, `help`, `show` or `quit`. Any other line is told that the game is over. A take-back reopens the game.
 - If I've had a hint or a take-back, the payslip ends with a count of both. Each hint that named a move counts, even a repeat, and each `undo` or `retry` that went back counts as one. The counts never go down, and cost no wages.

@@ -38,6 +38,15 @@ First you take turns picking eight pots, by their numbers. There are two each of
 
 On a panel, `.a.b` means that amber and blue are still possible, `RED` that it's painted and `XXX` that it's stranded. `=green` mirrors a panel of yours, and `$blue` one of the computer's.
 
+## Coaching
+
+- `hint` names the move that the ustad would make in your place, whichever level you're playing.
+- `undo` takes back your last pick or move, and all that the computer did since. Repeat it to go as far as your first pick.
+- `review` numbers your moves, and says of each that it was good, or which move was better and by about how much. That's the gap between the ustad's scores, so it counts the next four moves too.
+- `retry 3` goes back to just before your third move.
+
+The program waits after the payslip, so you can review the game and try again, or `quit`. Coaching costs no wages and doesn't change the computer's play, but the payslip counts your hints and take-backs.
+
 ## What's proved
 
 - Panels that share an edge never share a color, and painted mirror panels always do. Only a shared edge counts as touching.
@@ -49,12 +58,19 @@ On a panel, `.a.b` means that amber and blue are still possible, `RED` that it's
 - After a move, the turn goes to the rival if they can paint, and otherwise stays. While a panel can still be painted, the painter whose turn it is has a legal move. Each move leaves fewer such panels, and the painting is finished only when there are none.
 - On its turn, the computer chooses a legal move with the highest score. A score is the change in its lead, after penalties, if both painters play their best for as many more moves as its level looks ahead. To that it adds a guess: a third of the difference between the pay that each painter then has on offer. Its search ends, and its shortcuts never change a score.
 - In the draft, the computer picks a free pot. Which one is only tested.
+- A hint is a legal move that no other outscores, by that same score with four moves of lookahead. A tie goes to the first in the list of legal moves.
+- A review calls a move good exactly when no other outscores it by Rs 50 or more, so it always calls a hint good. Otherwise it names the hint, and the gap to the nearest Rs 100.
+- Each pick or move of yours is recorded with the pots or the game as they stood, and with the computer's random numbers. Nothing that you type on your turn draws one of those numbers.
+- `undo` and `retry` fetch the right turn from that record, unchanged. They drop it and the later ones, keep the earlier ones, and count as one take-back if they went back. Starting play again from that turn is only tested.
+- The record's counts of hints and take-backs never go down. Which hints count is only tested.
 
 These proofs don't rule out a crash, and say nothing about what's read or printed.
 
 ## What's only tested
 
 - All that whole games print, at each level. That covers passing your options to the computer, how far each level looks and how often it rehearses, making the move that was chosen, and saying who's passed over.
+- That after a take-back the game shows and plays just as a fresh one does, given only the picks and moves that stand, and that hints and reviews don't change it.
+- That hints and reviews are asked about the right turns, how moves are numbered, how long a review takes, and the prompt after the payslip.
 - Each motif's rate, and whole games again, against a slow model of the rules.
 - That the computer drafts the pot whose rehearsals went best, finds a trap and beats random play.
 - That generating a truck finishes and fills each side, and dealing the pots.
@@ -62,4 +78,4 @@ These proofs don't rule out a crash, and say nothing about what's read or printe
 
 ## What's checked as it runs
 
-A bug would stop the program if it previewed an illegal move, picked a pot that was taken, or started painting before the draft was over.
+A bug would stop the program if it previewed or reviewed an illegal move, gave a hint in a finished game, picked a pot that was taken, or started painting before the draft was over.

@@ -85,6 +85,11 @@ pub fn Draft.free_pots(self) -> List<PotIndex> {
   free
 }
 
+// Returns the last pot, if it's the only one left.
+pub fn Draft.forced_pot(self) -> PotIndex? {
+  if @free_pots() is [only] { only } else { none }
+}
+
 // Gives a pot to the painter whose turn it is.
 pub fn Draft.pick(edit self, index: PotIndex) {
   claim fails == ((old @owners)[index] is not none)

@@ -39,3 +39,16 @@ test "a pot can't be taken twice, and trying costs no turn" {
   expect draft.owners[3] == Painter.player
   expect draft.turn() == Painter.computer
 }
+
+test "only the last pot is forced" (seed: u32, first: Painter) {
+  var draft = dealt(seed, first), rng = random.new(seed), order = draft.free_pots()
+  rng.shuffle(edit order)
+  for pot in order[..7] {
+    expect draft.forced_pot() is none
+    draft.pick(pot)
+  }
+
+  expect draft.forced_pot() == order[7]
+  draft.pick(order[7])
+  expect draft.forced_pot() is none
+}

@@ -196,6 +196,16 @@ pub fn Game.legal_moves(self) -> List<Move> {
   moves
 }
 
+// Returns the move to make for a painter who has no choice on their turn. A panel and its mirror in
+// one color are no choice, and the near one is listed first.
+pub fn Game.forced_move(self) -> Move? {
+  match @legal_moves() {
+    [only] => only
+    [near, far] if far.panel == mirror(near.panel) and far.color == near.color => near
+    else => none
+  }
+}
+
 fn can_move(surfaces: Surfaces, shelf: Shelf) -> Bool {
   claim result == has_move(surfaces, shelf)
 

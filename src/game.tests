@@ -64,6 +64,39 @@ test "you can't use your rival's paint, and a painter who can't move is passed o
   expect game.turn == :player and not game.is_over()
 }
 
+// The player's turn, once these designs are finished on both sides, in a check of green and blue.
+// That leaves the player with just this much red and amber.
+fn endgame(finished: [Panel], red: Size, amber: Size) -> Game {
+  greens = finished.count(panel => panel % 2 == 0)
+  var game = square_game([red, amber, greens, finished.size - greens], [9, 9, 9, 9])
+  for panel in finished {
+    color: Color = if panel % 2 == 0 { :green } else { :blue }
+    game.play([(panel, color), (mirror(panel), color)])
+  }
+
+  game
+}
+
+test "a panel and its mirror in one color are no choice, but two colors are" {
+  finished: List<Panel> = [0, 1, 2, 3, 4, 5, 6, 7]
+  expect endgame(finished, red: 1, amber: 0).forced_move() == Move { panel: 8, color: :red }
+  expect endgame(finished, red: 1, amber: 1).forced_move() is none
+}
+
+test "an only move is forced, even on the far side, and a finished game has none" {
+  var game = endgame([1, 2, 3, 4, 5, 6, 7], red: 2, amber: 0)
+  game.play([(0, :red), (8, :amber)])
+  expect game.forced_move() == Move { panel: 9, color: :red }
+  game.play([(9, :red), (17, :amber)])
+  expect game.is_over() and game.forced_move() is none
+}
+
+test "two panels that aren't mirrors are a choice, even in one color" {
+  var game = endgame([1, 2, 3, 4, 5, 6, 7], red: 2, amber: 0)
+  game.play([(each(0, 9), :red), (each(8, 17), :red)])
+  expect game.legal_moves().size == 2 and game.forced_move() is none
+}
+
 // A slow model, written from the rules' words. It keeps only the moves, and works out the rest.
 data Entry { painter: Painter, panel: Int, color: Color }
 data Model { truck: Truck, shelves: [Shelf; 2], history: List<Entry> = [] }

@@ -18,6 +18,7 @@ data Options {
   seed: u32?,                  // which truck and pots to play with (random if left out)
   level: Level = :journeyman,  // how well the computer plays
   second: Bool,                // let the computer pick and paint first
+  auto: Bool,                  // play your turn for you whenever you have no choice
 }
 
 Options is cli.Cli { seed as "--seed N", level as "--level" }
@@ -33,6 +34,7 @@ unique type Session {
   rng: random.Rng,
   level: Level,
   in_color: Bool,
+  is_auto: Bool,
   history: History,
 }
 
@@ -73,7 +75,7 @@ fn go_back(turn: Turn) {
 fn Session.run_draft(edit self, layout: Truck, edit picks: Draft) {
   while picks.turn() is some(painter) {
     pot = match painter {
-      :player => @ask_for_pot(layout, picks)
+      :player => @player_pot(layout, picks)
       :computer => computer.choose_pot(layout, picks, @level.rehearsals, edit @rng)
         else panic("the draft isn't over")
     }
@@ -81,6 +83,16 @@ fn Session.run_draft(edit self, layout: Truck, edit picks: Draft) {
     picks.pick(pot) catch _ { panic("only a free pot is chosen") }
     Console.print(messages.pot_picked(picks, painter, pot))
   }
+}
+
+fn Session.player_pot(edit self, layout: Truck, picks: Draft) -> PotIndex {
+  if @is_auto and picks.forced_pot() is some(pot) {
+    Console.print(messages.no_choice)
+    @history.record(:pick(PickTurn { draft: picks, rng: @rng, pot }))
+    return pot
+  }
+
+  @ask_for_pot(layout, picks)
 }
 
 fn Session.ask_for_pot(edit self, layout: Truck, picks: Draft) -> PotIndex {
@@ -136,7 +148,7 @@ fn Session.next_move(edit self, game: Game) -> Move {
   }
 
   match game.turn {
-    :player => @ask_for_move(game)
+    :player => @player_move(game)
     :computer => computer.choose_move(game, @level.lookahead, edit @rng)
       else panic("the painter whose turn it is has a move")
   }
@@ -145,6 +157,16 @@ fn Session.next_move(edit self, game: Game) -> Move {
 fn Session.show_game(self, game: Game) {
   @show_truck(game.truck, game.surfaces)
   Console.print(messages.standings(game))
+}
+
+fn Session.player_move(edit self, game: Game) -> Move {
+  if @is_auto and game.forced_move() is some(move) {
+    Console.print(messages.no_choice)
+    @history.record(:paint(PaintTurn { game, rng: @rng, move }))
+    return move
+  }
+
+  @ask_for_move(game)
 }
 
 fn Session.ask_for_move(edit self, game: Game) -> Move {
@@ -233,6 +255,7 @@ fn play(options: Options) {
     rng,
     level: options.level,
     in_color,
+    is_auto: options.auto,
     history: History(),
   }
 

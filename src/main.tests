@@ -142,8 +142,13 @@ table Rival  | option: Str          | lookahead: Size | rehearsals: Size {
   ustad      | "--level ustad"      | 4               | 12
 }
 
+// The moves differ in nothing but the side of the truck.
+fn are_alike(moves: [Move]) -> Bool {
+  moves.all(move => typed_move(move)[1..] == typed_move(moves[0])[1..])
+}
+
 // A whole game, in which the player picks and paints at random.
-fn expected_game(seed: u32, rival: Rival, first: Painter) -> Dialogue {
+fn expected_game(seed: u32, rival: Rival, first: Painter, is_auto: Bool = false) -> Dialogue {
   var dialogue = Dialogue {}, rng = random.new(seed), whim = random.new(seed)
   layout = truck.generate(edit rng)
   dialogue.print("PANELS OF THE TRUCK - truck {seed}, against the {rival.name}\n")
@@ -157,7 +162,12 @@ fn expected_game(seed: u32, rival: Rival, first: Painter) -> Dialogue {
     }
 
     pot = choice else panic("a pot is left")
-    if painter is :player { dialogue.pick(layout, picks, pot) }
+    if painter is :player and is_auto and picks.free_pots() == [pot] {
+      dialogue.print("You have no choice.")
+    } else if painter is :player {
+      dialogue.pick(layout, picks, pot)
+    }
+
     picks.pick(pot)
     dialogue.print(messages.pot_picked(picks, painter, pot))
   }
@@ -176,8 +186,14 @@ fn expected_game(seed: u32, rival: Rival, first: Painter) -> Dialogue {
       :computer => computer.choose_move(duel, rival.lookahead, edit rng)
     }
 
-    move = choice else panic("a move is left")
-    if painter is :player { dialogue.paint(duel, move) }
+    var move = choice else panic("a move is left")
+    if painter is :player and is_auto and are_alike(duel.legal_moves()) {
+      dialogue.print("You have no choice.")
+      move = duel.legal_moves().first_where(other => typed_move(other).starts_with("N")) else move
+    } else if painter is :player {
+      dialogue.paint(duel, move)
+    }
+
     receipt = duel.paint(move)
     dialogue.print(messages.move_made(duel, painter, move, receipt))
     previous = painter
@@ -187,11 +203,12 @@ fn expected_game(seed: u32, rival: Rival, first: Painter) -> Dialogue {
   dialogue
 }
 
-fn expect_game(seed: u32, rival: Rival, first: Painter) {
-  dialogue = expected_game(seed, rival, first)
+fn expect_game(seed: u32, rival: Rival, first: Painter, is_auto: Bool = false) {
+  dialogue = expected_game(seed, rival, first, is_auto)
   seat = if first is :computer { "--second" } else { "" }
+  auto = if is_auto { "--auto" } else { "" }
   with_tool(() => {
-    run = run_command("--seed {seed} {rival.option} {seat}", input: dialogue.typed)
+    run = run_command("--seed {seed} {rival.option} {seat} {auto}", input: dialogue.typed)
     expect run.exit_code == 0 and run.stderr == ""
     expect run.stdout == dialogue.printed
   })
@@ -560,5 +577,111 @@ test "hints and take-backs leave no trace in play" with scenarios {
 
     expect lesson.take_backs > 0
     expect replies(arguments, lesson.typed.join(","))[..lesson.typed.size] == lesson.expected
+  })
+}
+
+test "--help lists --auto" with scenarios {
+  with_tool(() => { expect run_command("--help").stdout.contains("\n  --auto ") })
+}
+
+test "a whole game with --auto prints just what it should" with scenarios {
+  expect_game(u32(each(0..8)), :apprentice, each(Painter.all), is_auto: true)
+}
+
+test "--auto takes the last pot" with scenarios {
+  set_time_limit(120s)
+  with_tool(() => {
+    said = replies("--auto --seed 3 --second", "1,3,7,quit")
+    expect said[2].lines()[1..5] == [
+      "The computer takes pot 2: 4 coats of red.",
+      "You have no choice.",
+      "You take pot 4: 3 coats of amber.",
+      "The computer paints the bird N2 green, reserving F2: Rs 300.",
+    ]
+    expect said[3..] == ["You leave the truck unfinished. Khuda hafiz!\n"]
+  })
+}
+
+test "--auto makes an only move, and a review numbers it" with scenarios {
+  set_time_limit(120s)
+  with_tool(() => {
+    said = replies(
+      "--seed 16 --level apprentice --auto",
+      "4,2,6,5,N4 amber,N1 green,N8 green,F8 green,F1 green,F2 red,N5 green,F6 red,review,quit",
+    )
+    expect said[11].contains("Rs 200.\nYou have no choice.\nYou paint the border F5 green,")
+    expect said[11].ends_with("The computer wins by Rs 300.\n")
+    expect said[12].ends_with("Move 8, F6 red: good.\nMove 9, F5 green: good.\n")
+  })
+}
+
+test "--auto paints the near one of a pair, which isn't a hint" with scenarios {
+  with_tool(() => {
+    said = replies(
+      "--seed 4 --level apprentice --auto",
+      "7,5,1,8,F2 blue,N2 blue,F7 red,N9 green,F6 green,F1 red,N8 blue,hint,F8 blue",
+    )
+    expect said[11] == "The ustad would paint N3 green.\n"
+    expect said[12].contains("Rs 200.\nYou have no choice.\nYou paint the border N3 green,")
+    expect said[12].ends_with("The computer wins by Rs 600.\nHints: 1. Take-backs: 0.\n")
+  })
+}
+
+test "--auto makes a move that strands a panel, and it's charged" with scenarios {
+  with_tool(() => {
+    said = replies(
+      "--seed 13 --level apprentice --second --auto",
+      "7,4,8,F7 amber,N6 blue,F6 blue,N7 amber,F8 amber,N8 amber,F2 blue,N2 blue",
+    )
+    expect said[10].lines()[1..5] == [
+      "The computer can't paint anything now.",
+      "You have no choice.",
+      "You paint the border N4 amber, reserving F4: Rs 100.",
+      "  That strands F4! You pay Rs 300.",
+    ]
+    expect said[10].ends_with("1,000     1,400\nThe computer wins by Rs 400.\n")
+  })
+}
+
+// A game in which the player has no choice of the last pot, or of the two moves after these.
+const truck_49 = "--seed 49 --level apprentice --second"
+const truck_49_moves = "N7 green,N2 red,N6 blue,N9 red,F5 blue,F9 red,F2 red,F8 green"
+
+test "--auto plays one turn after another, and ends as typing them does" with scenarios {
+  set_time_limit(120s)
+  with_tool(() => {
+    said = replies("{truck_49} --auto", "1,2,7,{truck_49_moves},review")
+    expect said[10].lines()[2..7] == [
+      "You have no choice.",
+      "You paint the border N3 red, reserving F3: Rs 100.",
+      "The computer can't paint anything now.",
+      "You have no choice.",
+      "You paint the border F3 red, finishing your own mirror: Rs 100.",
+    ]
+    expect said[11].ends_with("Move 9, N3 red: good.\nMove 10, F3 red: good.\n")
+
+    typed = replies(truck_49, "1,2,7,6,{truck_49_moves},N3 red,F3 red")
+    expect not typed.any(reply => reply.contains("no choice"))
+    expect typed[13].ends_with("1,800     1,800\nIt's a draw. You split a pot of chai.\n")
+    expect said[10].ends_with(typed[13])
+  })
+}
+
+test "--auto still asks while there's a choice" with scenarios {
+  with_tool(() => {
+    colors = replies(
+      "--seed 2 --level apprentice --auto",
+      "1,3,5,8,F6 red,N4 amber,F5 blue,F3 green,N9 amber,F7 red,F1 blue,N8 green",
+    )
+    expect not colors.any(reply => reply.contains("no choice"))
+    expect colors[11].ends_with("The computer wins by Rs 1,400.\n")
+
+    panels = replies(
+      "--seed 18 --level apprentice --auto",
+      "5,1,6,4,F4 green,N4 green,N2 red,F8 amber,F6 red,F1 green,F7 green,F5 amber,N1 green",
+    )
+    expect panels.find_where(reply => reply.contains("no choice")) == 12
+    expect panels[12].contains("You have no choice.\nYou paint the border N7 green,")
+    expect panels[12].ends_with("The computer wins by Rs 200.\n")
   })
 }

@@ -5,6 +5,8 @@ import ./game { Game, Job, Move, Receipt, Refusal, penalty }
 import ./history { Turn }
 import ./truck { Motif, panel_count, panel_name }
 
+pub const no_choice = "You have no choice."
+
 pub fn rules() -> Text {
   """
     Take turns picking pots, and then painting panels. The higher wages win.

@@ -10,10 +10,11 @@ pub type Stage = drafting(Draft) | painting(Game)
 // goes on from here in the same way every time.
 pub data Position { stage: Stage, rng: random.Rng }
 
-// A turn of the player's: how things stood when it began, and what they chose.
+// A turn of the player's: how things stood when it began, and what they chose. `is_auto` says that
+// they had no choice, and the program played it for them.
 pub type Turn = pick(PickTurn) | paint(PaintTurn)
-pub data PickTurn { draft: Draft, rng: random.Rng, pot: PotIndex }
-pub data PaintTurn { game: Game, rng: random.Rng, move: Move }
+pub data PickTurn { draft: Draft, rng: random.Rng, pot: PotIndex, is_auto: Bool = false }
+pub data PaintTurn { game: Game, rng: random.Rng, move: Move, is_auto: Bool = false }
 
 pub fn Turn.start(self) -> Position {
   match self {
@@ -49,22 +50,40 @@ pub fn History.record(edit self, take turn: Turn) {
   }
 }
 
-// Takes back the last turn and returns it, or returns none if there isn't one.
+// Takes back the last turn that the player typed, and those played for them since, which would only
+// be played again. Returns the typed turn, or none if there isn't one.
 pub fn History.undo(edit self) -> Turn? {
   // The turn is just as it was recorded, and the earlier ones stay as they are.
   claim match result {
-    some(:paint(move)) => old @moves == @moves + [move] and @picks == old @picks
-    some(:pick(pick)) =>
-      old @picks == @picks + [pick] and (old @moves).is_empty() and @moves.is_empty()
-    none => (old @picks).is_empty() and (old @moves).is_empty() and self == old self
+    some(:paint(move)) => @moves.size < (old @moves).size
+      and (old @moves)[..@moves.size + 1] == @moves + [move]
+      and @picks == old @picks
+    some(:pick(pick)) => @picks.size < (old @picks).size
+      and (old @picks)[..@picks.size + 1] == @picks + [pick]
+      and @moves.is_empty()
+    none => self == old self
+  }
+
+  // It was typed, and no later one was.
+  claim match result {
+    some(:paint(move)) =>
+      not move.is_auto and (old @moves)[@moves.size + 1..].all(turn => turn.is_auto)
+    some(:pick(pick)) => not pick.is_auto
+      and (old @picks)[@picks.size + 1..].all(turn => turn.is_auto)
+      and (old @moves).all(turn => turn.is_auto)
+    none => (old @picks).all(turn => turn.is_auto) and (old @moves).all(turn => turn.is_auto)
   }
 
   claim @hints == old @hints
   claim @take_backs == old @take_backs + if result is none { 0 } else { 1 }
 
-  turn: Turn = if @moves.pop() is some(move) { :paint(move) } else { :pick(try @picks.pop()) }
+  if @moves.find_last_where(turn => not turn.is_auto) is some(last) { return @retry(last + 1) }
+  index = try @picks.find_last_where(turn => not turn.is_auto)
+  pick = @picks[index]
+  @picks.truncate(index)
+  @moves.clear()
   @take_backs += 1
-  turn
+  :pick(pick)
 }
 
 // Takes back a move, counting from 1, and all the later ones. Returns that move's turn, or none if
@@ -81,6 +100,8 @@ pub fn History.retry(edit self, number: Int) -> Turn? {
   claim @picks == old @picks and @hints == old @hints
 
   if not (1 <= number <= @moves.size) { return none }
-  @moves.truncate(number)
-  @undo()
+  move = @moves[number - 1]
+  @moves.truncate(number - 1)
+  @take_backs += 1
+  :paint(move)
 }

@@ -88,7 +88,7 @@ fn Session.run_draft(edit self, layout: Truck, edit picks: Draft) {
 fn Session.player_pot(edit self, layout: Truck, picks: Draft) -> PotIndex {
   if @is_auto and picks.forced_pot() is some(pot) {
     Console.print(messages.no_choice)
-    @history.record(:pick(PickTurn { draft: picks, rng: @rng, pot }))
+    @history.record(:pick(PickTurn { draft: picks, rng: @rng, pot, is_auto: true }))
     return pot
   }
 
@@ -162,7 +162,7 @@ fn Session.show_game(self, game: Game) {
 fn Session.player_move(edit self, game: Game) -> Move {
   if @is_auto and game.forced_move() is some(move) {
     Console.print(messages.no_choice)
-    @history.record(:paint(PaintTurn { game, rng: @rng, move }))
+    @history.record(:paint(PaintTurn { game, rng: @rng, move, is_auto: true }))
     return move
   }
 

@@ -509,6 +509,7 @@ fn choices_in(listing: Str) -> List<Text> {
 // typed but the picks and moves that stand.
 data Lesson {
   arguments: Text,
+  pick_count: Size = 4,  // how many picks the player has to type
   standing: List<Text> = [],
   typed: List<Text> = [],
   expected: List<Text> = [],
@@ -541,7 +542,7 @@ fn Lesson.choose(edit self, choice: Str) {
 
 // Types a line that should leave only the first `kept` choices standing.
 fn Lesson.go_back(edit self, line: Str, kept: Size) {
-  name = if kept < 4 { "pot {@standing[kept]}" } else { @standing[kept] }
+  name = if kept < @pick_count { "pot {@standing[kept]}" } else { @standing[kept] }
   @standing.truncate(kept)
   @take_backs += 1
   @say(line, "You take back {name}.\n{last_view(@fresh("moves").0)}")
@@ -549,7 +550,7 @@ fn Lesson.go_back(edit self, line: Str, kept: Size) {
 
 fn Lesson.act(edit self, edit whim: random.Rng) {
   choices = choices_in(@fresh("moves").1)
-  move_count = @standing.size - 4  // The player has four picks.
+  move_count = @standing.size - @pick_count
   roll = whim.below(12)
   if roll == 0 and move_count > 0 {
     number = whim.between(1, move_count)
@@ -683,5 +684,50 @@ test "--auto still asks while there's a choice" with scenarios {
     expect panels.find_where(reply => reply.contains("no choice")) == 12
     expect panels[12].contains("You have no choice.\nYou paint the border N7 green,")
     expect panels[12].ends_with("The computer wins by Rs 200.\n")
+  })
+}
+
+test "undo goes back past the turns that were played for me, as far as my first pick"
+    with scenarios {
+  with_tool(() => {
+    said = replies("{truck_49} --auto", "1,2,7,{truck_49_moves},undo,F8 green" + ",undo".repeat(12))
+    expect said[11] == "You take back F8 green.\n{last_view(said[9])}"
+    expect said[12] == "{said[10]}Hints: 0. Take-backs: 1.\n"
+    expect said[20] == "You take back N7 green.\n{last_view(said[2])}"
+    expect said[21] == "You take back pot 7.\n{last_view(said[1])}"
+    expect said[23].starts_with("You take back pot 1.\n")
+    expect said[24] == nothing_to_take_back
+  })
+}
+
+test "retry counts the moves that were made for me, and one of those is made again" with scenarios {
+  with_tool(() => {
+    said = replies("{truck_49} --auto", "1,2,7,{truck_49_moves},retry 9,retry 10,retry 11,retry 8")
+    forced = said[10].split_text("You have no choice.\n").map(turn => "You have no choice.\n{turn}")
+    expect said[11] == "You take back N3 red.\n{forced[1]}{forced[2]}Hints: 0. Take-backs: 1.\n"
+    expect said[12] == "You take back F3 red.\n{forced[2]}Hints: 0. Take-backs: 2.\n"
+    expect said[13] == retry_which
+    expect said[14] == "You take back F8 green.\n{last_view(said[9])}"
+  })
+}
+
+test "with --auto, undoing each choice of a game leaves no trace in play" with scenarios {
+  set_time_limit(120s)
+  seed = each(0..4)
+  seat = each("", "--second")
+  arguments = "--level apprentice --auto --seed {seed} {seat}"
+  with_tool(() => {
+    var lesson = Lesson { arguments, pick_count: if seat == "" { 4 } else { 3 } }
+    var whim = random.new(seed)
+    for _ in 0..2 {
+      while whim.choice(choices_in(lesson.fresh("moves").1)) is some(choice) {
+        lesson.choose(choice)
+      }
+
+      while not lesson.standing.is_empty() { lesson.go_back("undo", lesson.standing.size - 1) }
+      lesson.say("undo", nothing_to_take_back)
+    }
+
+    expect replies(arguments, lesson.typed.join(","))[..lesson.typed.size] == lesson.expected
   })
 }

@@ -85,8 +85,14 @@ pub fn Draft.free_pots(self) -> List<PotIndex> {
   free
 }
 
+pub spec fn Draft.is_last_pot(self, pot: PotIndex) -> Bool {
+  every other: PotIndex { (@owners[other] is none) == (other == pot) }
+}
+
 // Returns the last pot, if it's the only one left.
 pub fn Draft.forced_pot(self) -> PotIndex? {
+  claim every pot: PotIndex { (result == pot) == @is_last_pot(pot) }
+
   if @free_pots() is [only] { only } else { none }
 }
 

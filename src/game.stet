@@ -170,14 +170,24 @@ pub proof fn legal_moves_follow_the_rules(game: Game, painter: Painter, move: Mo
       and game.coats(painter, move.color) > 0)
 }
 
+// By panel and then by color, with no move listed twice.
+spec fn are_in_order(moves: [Move]) -> Bool {
+  every later in 0..moves.size, earlier in 0..later {
+    (a, b) = (moves[earlier], moves[later])
+    a.panel < b.panel or (a.panel == b.panel and Int(a.color) < Int(b.color))
+  }
+}
+
 pub fn Game.legal_moves(self) -> List<Move> {
   claim every move: Move { result.has(move) == @is_legal(@turn, move) }
   claim result.is_empty() == @is_over()
+  claim are_in_order(result)
   claim never panics
 
   var moves = List<Move>()
   for panel in 0..panel_count {
     for index, color in Color.all {
+      invariant are_in_order(moves)
       invariant every move: Move {
         is_tried = move.panel < panel or (move.panel == panel and Int(move.color) < index)
         moves.has(move) == (is_tried and @is_legal(@turn, move))
@@ -196,10 +206,31 @@ pub fn Game.legal_moves(self) -> List<Move> {
   moves
 }
 
+// Two of the legal moves differ in color, or are on two panels that aren't mirrors.
+pub spec fn Game.has_choice(self) -> Bool {
+  any a: Move, b: Move {
+    @is_legal(@turn, a)
+      and @is_legal(@turn, b)
+      and (a.color != b.color or a.panel % design_count != b.panel % design_count)
+  }
+}
+
 // Returns the move to make for a painter who has no choice on their turn. A panel and its mirror in
 // one color are no choice, and the near one is listed first.
 pub fn Game.forced_move(self) -> Move? {
-  match @legal_moves() {
+  claim (result is none) == (@has_choice() or @is_over())
+  claim if result is some(move) { @is_legal(@turn, move) }
+  claim if result is some(move) and @is_legal(@turn, Move { ..move, panel: mirror(move.panel) }) {
+    truck.side_of(move.panel) is :near
+  }
+
+  moves = @legal_moves()
+  prove every move in moves { @is_legal(@turn, move) }
+  prove if moves.size > 2 { @has_choice() } by {
+    prove @is_legal(@turn, moves[0]) and @is_legal(@turn, moves[1]) and @is_legal(@turn, moves[2])
+  }
+
+  match moves {
     [only] => only
     [near, far] if far.panel == mirror(near.panel) and far.color == near.color => near
     else => none

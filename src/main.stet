@@ -86,6 +86,23 @@ fn Session.run_draft(edit self, layout: Truck, edit picks: Draft) {
 }
 
 fn Session.player_pot(edit self, layout: Truck, picks: Draft) -> PotIndex {
+  // With --auto the last pot is taken without asking. On any other turn, the player chooses.
+  spec is_auto = (old @is_auto) and any pot: PotIndex { picks.is_last_pot(pot) }
+  claim if is_auto {
+    succeeds and picks.is_last_pot(result) and Session.ask never called
+  }
+
+  claim if succeeds and not is_auto {
+    any Session.ask_for_pot(_, _, _) returned pot { pot == result }
+  }
+
+  claim @rng == old @rng
+  claim if succeeds {
+    @history.picks
+        == old @history.picks + [PickTurn { draft: picks, rng: @rng, pot: result, is_auto }]
+      and @history.moves == old @history.moves
+  }
+
   if @is_auto and picks.forced_pot() is some(pot) {
     Console.print(messages.no_choice)
     @history.record(:pick(PickTurn { draft: picks, rng: @rng, pot, is_auto: true }))
@@ -160,6 +177,22 @@ fn Session.show_game(self, game: Game) {
 }
 
 fn Session.player_move(edit self, game: Game) -> Move {
+  // With --auto and no choice, a legal move is made without asking. Otherwise the player chooses.
+  spec is_auto = (old @is_auto) and not game.has_choice() and not game.is_over()
+  claim if is_auto {
+    succeeds and result == game.forced_move() and Session.ask never called
+  }
+
+  claim if succeeds and not is_auto {
+    any Session.ask_for_move(_, _) returned move { move == result }
+  }
+
+  claim @rng == old @rng
+  claim if succeeds {
+    @history.moves == old @history.moves + [PaintTurn { game, rng: @rng, move: result, is_auto }]
+      and @history.picks == old @history.picks
+  }
+
   if @is_auto and game.forced_move() is some(move) {
     Console.print(messages.no_choice)
     @history.record(:paint(PaintTurn { game, rng: @rng, move, is_auto: true }))

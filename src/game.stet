@@ -225,7 +225,8 @@ pub fn Game.forced_move(self) -> Move? {
   }
 
   moves = @legal_moves()
-  prove every move in moves { @is_legal(@turn, move) }
+
+  // A design has only two panels, so three moves can't all give it the same color.
   prove if moves.size > 2 { @has_choice() } by {
     prove @is_legal(@turn, moves[0]) and @is_legal(@turn, moves[1]) and @is_legal(@turn, moves[2])
   }

@@ -24,6 +24,7 @@ A coloring duel on a Karachi truck, played against the computer a line at a time
     stet build
     tmp/main                                  # a random truck
     tmp/main --seed 8 --level ustad --second  # truck 8, and the best rival goes first
+    tmp/main --auto                           # don't ask me when I have no choice
 
 The levels are `apprentice`, `journeyman` (the default) and `ustad`. On a terminal the truck is in color, unless `NO_COLOR` is set.
 
@@ -47,6 +48,12 @@ On a panel, `.a.b` means that amber and blue are still possible, `RED` that it's
 
 The program waits after the payslip, so you can review the game and try again, or `quit`. Coaching costs no wages and doesn't change the computer's play, but the payslip counts your hints and take-backs.
 
+## Turns with no choice
+
+With `--auto`, the program says `You have no choice.` and plays your turn when only one pot is left, or you have only one legal move. It does so too when you have just two, which paint a panel and its mirror in the same color, and then it paints the near one. Two colors for one panel are a choice, and so are two panels that aren't mirrors.
+
+The move is yours: you're paid for it, you're charged if it strands a panel, and `review` numbers it. `undo` goes back past such turns, to the last pick or move that you typed. If you `retry` one, it's just made again.
+
 ## What's proved
 
 - Panels that share an edge never share a color, and painted mirror panels always do. Only a shared edge counts as touching.
@@ -60,8 +67,9 @@ The program waits after the payslip, so you can review the game and try again, o
 - In the draft, the computer picks a free pot. Which one is only tested.
 - A hint is a legal move that no other outscores, by that same score with four moves of lookahead. A tie goes to the first in the list of legal moves.
 - A review calls a move good exactly when no other outscores it by Rs 50 or more, so it always calls a hint good. Otherwise it names the hint, and the gap to the nearest Rs 100.
+- With `--auto`, a turn with no choice is played without asking: you get the last pot, or a legal move, which is the near one of a pair. On any other turn, and always without `--auto`, the pick or move is the one that came from asking you.
 - Each pick or move of yours is recorded with the pots or the game as they stood, and with the computer's random numbers. Nothing that you type on your turn draws one of those numbers.
-- `undo` and `retry` fetch the right turn from that record, unchanged. They drop it and the later ones, keep the earlier ones, and count as one take-back if they went back. Starting play again from that turn is only tested.
+- `undo` and `retry` fetch the right turn from that record, unchanged. For `undo`, that's the last one that wasn't played for you. They drop it and the later ones, keep the earlier ones, and count as one take-back if they went back. Starting play again from that turn is only tested.
 - The record's counts of hints and take-backs never go down. Which hints count is only tested.
 
 These proofs don't rule out a crash, and say nothing about what's read or printed.
@@ -70,6 +78,7 @@ These proofs don't rule out a crash, and say nothing about what's read or printe
 
 - All that whole games print, at each level. That covers passing your options to the computer, how far each level looks and how often it rehearses, making the move that was chosen, and saying who's passed over.
 - That after a take-back the game shows and plays just as a fresh one does, given only the picks and moves that stand, and that hints and reviews don't change it.
+- That `--auto` is on for the whole game just when you give it, what its turns print, and that the game then goes and pays as it does when you type the same picks and moves.
 - That hints and reviews are asked about the right turns, how moves are numbered, how long a review takes, and the prompt after the payslip.
 - Each motif's rate, and whole games again, against a slow model of the rules.
 - That the computer drafts the pot whose rehearsals went best, finds a trap and beats random play.

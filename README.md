@@ -56,6 +56,8 @@ The move is yours: you're paid for it, you're charged if it strands a panel, and
 
 ## What's proved
 
+Each proof is about one step of a game, such as making a move or working out a hint. That the program takes the right step at the right time is only tested. The proofs don't rule out a crash, and say nothing about what's read or printed.
+
 - Panels that share an edge never share a color, and painted mirror panels always do. Only a shared edge counts as touching.
 - A generated truck's panels never overlap, and include a bird, a flower and a border.
 - The picks alternate, and no pot is taken twice. Each painter starts with no wages, and with just the paint in the pots that they picked.
@@ -63,20 +65,20 @@ The move is yours: you're paid for it, you're charged if it strands a panel, and
 - A move changes its painter's wages by the panel's rate, doubled for a rival's mirror, less Rs 300 for each panel that it strands. It leaves the rival's wages alone. No other way of painting a panel pays as much as finishing a rival's mirror.
 - A move is refused only if it breaks a rule, and then nothing changes. Any other uses one of the painter's own coats. The reason for a refusal is true, though putting it into words is only tested.
 - After a move, the turn goes to the rival if they can paint, and otherwise stays. While a panel can still be painted, the painter whose turn it is has a legal move. Each move leaves fewer such panels, and the painting is finished only when there are none.
-- On its turn, the computer chooses a legal move with the highest score. A score is the change in its lead, after penalties, if both painters play their best for as many more moves as its level looks ahead. To that it adds a guess: a third of the difference between the pay that each painter then has on offer. Its search ends, and its shortcuts never change a score.
+- On its turn, the computer chooses a legal move with the highest score. Its search ends, and its shortcuts never change a score. A score is the change in its lead, after penalties, if both painters play their best for as many more moves as its level looks ahead. It includes a guess at the rest of the game: a third of the difference between the pay for the panels that each could then paint.
 - In the draft, the computer picks a free pot. Which one is only tested.
 - A hint is a legal move that no other outscores, by that same score with four moves of lookahead. A tie goes to the first in the list of legal moves.
 - A review calls a move good exactly when no other outscores it by Rs 50 or more, so it always calls a hint good. Otherwise it names the hint, and the gap to the nearest Rs 100.
-- With `--auto`, a turn with no choice is played without asking: you get the last pot, or a legal move, which is the near one of a pair. On any other turn, and always without `--auto`, the pick or move is the one that came from asking you.
-- Each pick or move of yours is recorded with the pots or the game as they stood, and with the computer's random numbers. Nothing that you type on your turn draws one of those numbers.
-- `undo` and `retry` fetch the right turn from that record, unchanged. For `undo`, that's the last one that wasn't played for you. They drop it and the later ones, keep the earlier ones, and count as one take-back if they went back. Starting play again from that turn is only tested.
-- The record's counts of hints and take-backs never go down. Which hints count is only tested.
-
-These proofs don't rule out a crash, and say nothing about what's read or printed.
+- `--auto` tells correctly whether you have a choice. When you don't, it takes the last pot or makes a legal move, the near one of a pair, without asking. That nothing is picked or painted for you on other turns is only tested.
+- Saving a turn of yours keeps the pots or the game just as they stood, with the computer's random numbers. Nothing that you type on your turn uses up one of those numbers.
+- `undo` fetches the last saved turn that wasn't played for you, and `retry` the move with that number, just as it was saved. They drop that turn and the later ones, and keep the earlier ones. Starting play again from there is only tested.
+- An `undo` or `retry` that goes back adds one to the count of take-backs, and never lowers the count of hints.
 
 ## What's only tested
 
-- All that whole games print, at each level. That covers passing your options to the computer, how far each level looks and how often it rehearses, making the move that was chosen, and saying who's passed over.
+- All that whole games print, at each level. That covers who picks first, who's asked on each turn, passing your options to the computer, how far each level looks and how often it rehearses, making the move that was chosen, and saying who's passed over.
+- That whenever you have a choice, and always without `--auto`, you're asked, and the pick or move is the one that you typed.
+- That each turn of yours is saved until you take it back, which hints count, and that the payslip's counts never go down.
 - That after a take-back the game shows and plays just as a fresh one does, given only the picks and moves that stand, and that hints and reviews don't change it.
 - That `--auto` is on for the whole game just when you give it, what its turns print, and that the game then goes and pays as it does when you type the same picks and moves.
 - That hints and reviews are asked about the right turns, how moves are numbered, how long a review takes, and the prompt after the payslip.

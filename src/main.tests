@@ -349,6 +349,24 @@ test "a hint names the ustad's move, and a review compares each move with it" wi
   })
 }
 
+test "a late hint keeps a win, and a review says what another move gave up" with scenarios {
+  set_time_limit(120s)
+  with_tool(() => {
+    said = replies(
+      "--seed 112 --level ustad",
+      "1,3,7,2,N2 red,N7 red,F2 red,N1 amber,hint,N5 amber,review",
+    )
+    expect said[8] == "The ustad would paint N6 amber.\n"
+    expect said[10].lines() == [
+      "Move 1, N2 red: good.",
+      "Move 2, N7 red: good.",
+      "Move 3, F2 red: good.",
+      "Move 4, N1 amber: good.",
+      "Move 5, N5 amber: N6 amber was better by about Rs 1,200.",
+    ]
+  })
+}
+
 const nothing_to_take_back = "There's nothing to take back.\n"
 
 // The pots or the truck that a reply ends with, without the picks and moves that led to it.

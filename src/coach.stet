@@ -1,13 +1,20 @@
 // The coach's advice. It judges moves as the ustad does, whichever level is being played, and draws
 // no random numbers, so asking for it can't change the computer's play.
 import ./computer { Level, is_best, is_first_with_its_score, score }
-import ./game { Game, Move }
+import ./game { Game, Move, bare_count, can_force }
 
 const lookahead = Level.ustad.lookahead
 
 pub fn hint(game: Game) -> Move {
   require not game.is_over()
   claim is_best(game, result, 4) and is_first_with_its_score(game, result, 4)
+
+  // With ten or fewer panels left, it gives up no lead that could be forced, so no win or draw.
+  claim every lead: Int {
+    if bare_count(game.surfaces) <= 10 and can_force(game, game.turn, lead) {
+      can_force(game.preview(result).game, game.turn, lead)
+    }
+  }
 
   computer.first_best_move(game, lookahead)
 }

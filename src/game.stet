@@ -575,3 +575,19 @@ spec fn earned(surfaces: Surfaces, painter: Painter) -> Int {
 pub spec fn Game.lead(self, painter: Painter) -> Int {
   earned(@surfaces, painter) - earned(@surfaces, painter.rival())
 }
+
+// The painter can be at least `lead` rupees ahead on the payslip, whatever their rival does.
+pub spec fn can_force(game: Game, painter: Painter, lead: Int) -> Bool {
+  decreases bare_count(game.surfaces)
+
+  if game.is_over() { return game.lead(painter) >= lead }
+  if game.turn == painter {
+    any move: Move {
+      game.is_legal(game.turn, move) and can_force(game.preview(move).game, painter, lead)
+    }
+  } else {
+    every move: Move {
+      if game.is_legal(game.turn, move) { can_force(game.preview(move).game, painter, lead) }
+    }
+  }
+}

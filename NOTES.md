@@ -17,6 +17,7 @@
 10. A hint is a legal move that no other outscores, penalties counted, and a review calls it good.
 11. The program never picks or paints for me when I have a choice.
 12. A move that's made for me is legal, and is paid and charged just as if I'd typed it.
+13. With ten or fewer panels left, a hint never gives up a win or a draw that I could force.
 
 ## Other rules
 - A color that both painters have run out of is no option, so using its last coat can strand panels.

@@ -41,10 +41,12 @@ On a panel, `.a.b` means that amber and blue are still possible, `RED` that it's
 
 ## Coaching
 
-- `hint` names the move that the ustad would make in your place, whichever level you're playing.
+- `hint` names the move that the ustad scores highest, whichever level you're playing.
 - `undo` takes back your last pick or move, and all that the computer did since. Repeat it to go as far as your first pick.
-- `review` numbers your moves, and says of each that it was good, or which move was better and by about how much. That's the gap between the ustad's scores, so it counts the next four moves too.
+- `review` numbers your moves, and says of each that it was good, or which move was better and by about how much. That's the gap between the ustad's scores for the two, on that move's own turn.
 - `retry 3` goes back to just before your third move.
+
+On a turn that begins with ten or fewer panels left, neither painted nor stranded, the ustad looks to the end of the game. A move's score is then the change in your lead from that turn to the payslip, penalties counted, if you both play your best. With eleven or more, it looks four moves past yours and guesses at the rest, so an earlier hint or review can be mistaken. The ustad looks further as a coach than as a rival: when it plays against you, it never looks more than four moves past its own.
 
 The program waits after the payslip, so you can review the game and try again, or `quit`. Coaching costs no wages and doesn't change the computer's play, but the payslip counts your hints and take-backs.
 
@@ -67,7 +69,8 @@ Each proof is about one step of a game, such as making a move or working out a h
 - After a move, the turn goes to the rival if they can paint, and otherwise stays. While a panel can still be painted, the painter whose turn it is has a legal move. Each move leaves fewer such panels, and the painting is finished only when there are none.
 - On its turn, the computer chooses a legal move with the highest score. Its search ends, and its shortcuts never change a score. A score is the change in its lead, after penalties, if both painters play their best for as many more moves as its level looks ahead. It includes a guess at the rest of the game: a third of the difference between the pay for the panels that each could then paint.
 - In the draft, the computer picks a free pot. Which one is only tested.
-- A hint is a legal move that no other outscores, by that same score with four moves of lookahead. A tie goes to the first in the list of legal moves.
+- A hint is a legal move that no other outscores, by that same score. It looks four moves ahead while eleven or more panels are left, and otherwise to the end of the game. A tie goes to the first in the list of legal moves.
+- With ten or fewer panels left, the coach's score for a move is exactly the most that you can then be sure to add to your lead by the payslip. So a hint never gives up a win, a draw or any lead that you could force.
 - A review calls a move good exactly when no other outscores it by Rs 50 or more, so it always calls a hint good. Otherwise it names the hint, and the gap to the nearest Rs 100.
 - `--auto` tells correctly whether you have a choice. When you don't, it takes the last pot or makes a legal move, the near one of a pair, without asking. That nothing is picked or painted for you on other turns is only tested.
 - Saving a turn of yours keeps the pots or the game just as they stood, with the computer's random numbers. Nothing that you type on your turn uses up one of those numbers.

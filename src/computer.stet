@@ -4,7 +4,7 @@ part minimax
 
 import random
 import ./draft { Color, Draft, Painter, PotIndex }
-import ./game { Game, Move, Preview, are_swapped, bare_count, pay, swapped }
+import ./game { Game, Move, Preview, are_swapped, bare_count, can_force, pay, swapped }
 import ./truck { Panel, Truck, mirror, panel_count, side_of }
 
 // `lookahead` is how many moves it considers after its own, and `rehearsals` is how many games it

@@ -152,6 +152,9 @@ pub fn Game.coats(self, painter: Painter, color: Color) -> Size {
   @shelves[Int(painter)][Int(color)]
 }
 
+// The panels that are neither painted nor stranded.
+pub fn Game.panels_left(self) -> Size { @surfaces.count(surface => surface is :bare(_)) }
+
 pub fn Game.is_over(self) -> Bool {
   claim result == every surface in @surfaces { surface is :painted(_) | :stranded(_) }
 

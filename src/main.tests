@@ -367,6 +367,42 @@ test "a late hint keeps a win, and a review says what another move gave up" with
   })
 }
 
+test "with eleven panels left, the coach still looks only four moves ahead" with scenarios {
+  set_time_limit(120s)
+  with_tool(() => {
+    said = replies(
+      "--seed 1 --level apprentice --second",
+      "3,8,7,2,N3 amber,F7 blue,F9 red,hint,N1 blue,hint,review",
+    )
+    expect said[7] == "The ustad would paint N1 blue.\n"
+    expect said[9] == "The ustad would paint N6 blue.\n"
+    expect said[10].lines() == [
+      "Move 1, N3 amber: N3 blue was better by about Rs 300.",
+      "Move 2, F7 blue: good.",
+      "Move 3, F9 red: N2 blue was better by about Rs 300.",
+      "Move 4, N1 blue: good.",
+    ]
+  })
+}
+
+test "stranded panels don't count among those that are left" with scenarios {
+  set_time_limit(120s)
+  with_tool(() => {
+    said = replies(
+      "--seed 39 --level apprentice --second",
+      "5,2,6,8,N6 red,N8 blue,N9 green,hint,N1 red,review",
+    )
+    expect said[6].contains("That strands")
+    expect said[7] == "The ustad would paint N4 green.\n"
+    expect said[9].lines() == [
+      "Move 1, N6 red: N1 green was better by about Rs 200.",
+      "Move 2, N8 blue: N3 green was better by about Rs 100.",
+      "Move 3, N9 green: N3 green was better by about Rs 600.",
+      "Move 4, N1 red: N4 green was better by about Rs 100.",
+    ]
+  })
+}
+
 const nothing_to_take_back = "There's nothing to take back.\n"
 
 // The pots or the truck that a reply ends with, without the picks and moves that led to it.
@@ -462,13 +498,13 @@ test "a finished game can be reviewed, and retried to a different end" with scen
       "Move 2, N7 amber: good.",
       "Move 3, F7 amber: good.",
       "Move 4, N1 amber: good.",
-      "Move 5, N3 red: N3 amber was better by about Rs 300.",
-      "Move 6, N6 blue: N2 blue was better by about Rs 200.",
-      "Move 7, F1 amber: N2 blue was better by about Rs 200.",
+      "Move 5, N3 red: N2 blue was better by about Rs 1,300.",
+      "Move 6, N6 blue: good.",
+      "Move 7, F1 amber: N2 blue was better by about Rs 100.",
       "Move 8, N9 blue: good.",
     ]
     expect said[13] == "You take back N3 red.\n{last_view(said[7])}"
-    expect said[14] == "The ustad would paint N3 amber.\n"
+    expect said[14] == "The ustad would paint N2 blue.\n"
     expect said[19].ends_with("You win by Rs 200. Shabash!\nHints: 1. Take-backs: 1.\n")
     expect said[20] == "Khuda hafiz!\n"
   })
@@ -630,7 +666,13 @@ test "--auto makes an only move, and a review numbers it" with scenarios {
     )
     expect said[11].contains("Rs 200.\nYou have no choice.\nYou paint the border F5 green,")
     expect said[11].ends_with("The computer wins by Rs 300.\n")
-    expect said[12].ends_with("Move 8, F6 red: good.\nMove 9, F5 green: good.\n")
+    expect said[12].lines()[4..] == [
+      "Move 5, F1 green: N7 red was better by about Rs 500.",
+      "Move 6, F2 red: good.",
+      "Move 7, N5 green: good.",
+      "Move 8, F6 red: good.",
+      "Move 9, F5 green: good.",
+    ]
   })
 }
 
@@ -677,6 +719,7 @@ test "--auto plays one turn after another, and ends as typing them does" with sc
       "You have no choice.",
       "You paint the border F3 red, finishing your own mirror: Rs 100.",
     ]
+    expect said[11].contains("Move 5, F5 blue: N1 green was better by about Rs 1,100.\n")
     expect said[11].ends_with("Move 9, N3 red: good.\nMove 10, F3 red: good.\n")
 
     typed = replies(truck_49, "1,2,7,6,{truck_49_moves},N3 red,F3 red")

@@ -1,4 +1,5 @@
-// Lemmas that show that the search's shortcuts don't change the forecast.
+// Lemmas that show that the search's shortcuts don't change the forecast, and that a search to
+// the end of the game is exact.
 part of computer
 
 spec fn step_score(step: Preview, painter: Painter, lookahead: Int) -> Int {
@@ -139,4 +140,46 @@ proof fn the_steps_are_enough(start: Game, steps: [Preview], lookahead: Int) {
 
   kept = if has_near_twin(start, best) { best.swapped(best.panel) } else { best }
   prove start.is_legal(start.turn, kept) and not has_near_twin(start, kept)
+}
+
+// With a move of lookahead for each panel that's left, a score is the most that a move's painter
+// can be sure to add to their lead by the payslip.
+pub proof fn a_full_score_is_exact(game: Game, move: Move, lookahead: Int, lead: Int) {
+  require game.is_legal(game.turn, move), lookahead >= bare_count(game.surfaces)
+  claim can_force(game.preview(move).game, game.turn, lead)
+    == (game.lead(game.turn) + score(game, move, lookahead) >= lead)
+
+  a_full_forecast_is_exact(game.preview(move).game, game.turn, lookahead, lead)
+}
+
+proof fn a_full_forecast_is_exact(game: Game, painter: Painter, lookahead: Int, lead: Int) {
+  require lookahead >= bare_count(game.surfaces)
+  decreases lookahead
+  claim can_force(game, painter, lead)
+    == (game.lead(painter) + forecast(game, painter, lookahead) >= lead)
+
+  if game.is_over() {
+    prove guess(game, painter) == 0
+  } else {
+    prove lookahead > 0
+    prove every move: Move {
+      if game.is_legal(game.turn, move) {
+        gain = score(game, move, lookahead - 1)
+        can_force(game.preview(move).game, painter, lead)
+          == (game.lead(painter) + (if painter == game.turn { gain } else { -gain }) >= lead)
+      }
+    } by {
+      a_full_forecast_is_exact(game.preview(move).game, painter, lookahead - 1, lead)
+    }
+
+    prove every move: Move {
+      if game.is_legal(game.turn, move) {
+        score(game, move, lookahead - 1) <= forecast(game, game.turn, lookahead)
+      }
+    } by {
+      no_move_beats_the_forecast(game, move, lookahead)
+    }
+
+    prove game.is_legal(game.turn, best_move(game, lookahead))
+  }
 }

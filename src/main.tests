@@ -761,14 +761,48 @@ test "undo goes back past the turns that were played for me, as far as my first 
   })
 }
 
-test "retry counts the moves that were made for me, and one of those is made again" with scenarios {
+test "retry counts the moves that were made for me, and stops on one to ask" with scenarios {
   with_tool(() => {
-    said = replies("{truck_49} --auto", "1,2,7,{truck_49_moves},retry 9,retry 10,retry 11,retry 8")
-    forced = said[10].split_text("You have no choice.\n").map(turn => "You have no choice.\n{turn}")
-    expect said[11] == "You take back N3 red.\n{forced[1]}{forced[2]}Hints: 0. Take-backs: 1.\n"
-    expect said[12] == "You take back F3 red.\n{forced[2]}Hints: 0. Take-backs: 2.\n"
-    expect said[13] == retry_which
-    expect said[14] == "You take back F8 green.\n{last_view(said[9])}"
+    typed = replies(truck_49, "1,2,7,6,{truck_49_moves},N3 red")
+    said = replies(
+      "{truck_49} --auto",
+      "1,2,7,{truck_49_moves},retry 11,retry 10,retry 10,retry 9,retry 8,F8 green,retry 10,quit",
+    )
+    expect said[11] == retry_which and said[13] == retry_which
+    expect said[12] == "You take back F3 red.\n{last_view(typed[12])}"
+    expect said[12].ends_with("You      Rs 1,700   red x3\nComputer Rs 1,800   amber x6\n")
+    expect said[14] == "You take back N3 red.\n{last_view(typed[11])}"
+    expect said[15] == "You take back F8 green.\n{last_view(said[9])}"
+    expect said[17..] == [said[12], "You leave the truck unfinished. Khuda hafiz!\n"]
+  })
+}
+
+test "a retried turn with no choice waits for a move, which then counts as typed" with scenarios {
+  with_tool(() => {
+    said = replies(
+      "{truck_49} --auto",
+      "1,2,7,{truck_49_moves},retry 9,moves,N3 green,show,F3 red,undo,undo",
+    )
+    expect choices_in(said[12]) == ["N3 red", "F3 red"]
+    expect said[13] == "You have no green paint.\n"
+    expect said[11] == "You take back N3 red.\n{said[14]}"
+    expect said[15].lines()[..4] == [
+      "You paint the border F3 red, reserving N3: Rs 100.",
+      "The computer can't paint anything now.",
+      "You have no choice.",
+      "You paint the border N3 red, finishing your own mirror: Rs 100.",
+    ]
+    expect said[16] == "You take back F3 red.\n{said[14]}"
+    expect said[17] == "You take back F8 green.\n{last_view(said[9])}"
+  })
+}
+
+test "a retried turn is played for me again if I reach it from further back" with scenarios {
+  with_tool(() => {
+    said = replies("{truck_49} --auto", "1,2,7,{truck_49_moves},retry 10,hint,undo,F8 green")
+    expect said[12] == "The ustad would paint F3 red.\n"
+    expect said[13] == "You take back F8 green.\n{last_view(said[9])}"
+    expect said[14] == "{said[10]}Hints: 1. Take-backs: 2.\n"
   })
 }
 

@@ -559,12 +559,25 @@ fn choices_in(listing: Str) -> List<Text> {
   choices
 }
 
-// A game with coaching. Each reply that it expects comes from a fresh game, in which nothing is
-// typed but the picks and moves that stand.
+// The last pot, an only move, or the near one of a pair in one color.
+fn only_choice(choices: [Text]) -> Text? {
+  match choices {
+    [only] => only
+    [near, far] if far == near.replace("N", "F") => near
+    else => none
+  }
+}
+
+const pick_count = 4
+
+data Choice { line: Text, is_typed: Bool }
+
+// A game with coaching. Each reply that it expects comes from a fresh game without --auto, in which
+// nothing is typed but the picks and moves that stand.
 data Lesson {
   arguments: Text,
-  pick_count: Size = 4,  // how many picks the player has to type
-  standing: List<Text> = [],
+  is_auto: Bool = false,
+  standing: List<Choice> = [],
   typed: List<Text> = [],
   expected: List<Text> = [],
   hints: Int = 0,
@@ -573,11 +586,13 @@ data Lesson {
 
 // What the fresh game prints for the last choice that stands, and then for one question.
 fn Lesson.fresh(self, question: Str) -> (Text, Text) {
-  var lines = copy @standing
+  var lines = @standing.map(choice => choice.line)
   lines.push(question)
   said = screens(@arguments, lines.join(","))
   (said[@standing.size], said[@standing.size + 1])
 }
+
+fn Lesson.choices(self) -> List<Text> { choices_in(@fresh("moves").1) }
 
 fn Lesson.say(edit self, line: Str, reply: Str) {
   @typed.push(line)
@@ -585,8 +600,13 @@ fn Lesson.say(edit self, line: Str, reply: Str) {
 }
 
 fn Lesson.choose(edit self, choice: Str) {
-  @standing.push(choice)
+  @standing.push(Choice { line: choice, is_typed: true })
   var reply = @fresh("moves").0
+  while @is_auto and only_choice(@choices()) is some(line) {
+    @standing.push(Choice { line, is_typed: false })
+    reply = "{reply.trim_suffix(last_view(reply))}You have no choice.\n{@fresh("moves").0}"
+  }
+
   if reply.contains("Wages, in rupees") and @hints + @take_backs > 0 {
     reply.add("Hints: {@hints}. Take-backs: {@take_backs}.\n")
   }
@@ -594,23 +614,38 @@ fn Lesson.choose(edit self, choice: Str) {
   @say(choice, reply)
 }
 
-// Types a line that should leave only the first `kept` choices standing.
+fn Lesson.finish_game(edit self, edit whim: random.Rng) {
+  while whim.choice(@choices()) is some(choice) { @choose(choice) }
+}
+
+// Types a line that should leave only the first `kept` choices standing, and show the next turn.
 fn Lesson.go_back(edit self, line: Str, kept: Size) {
-  name = if kept < @pick_count { "pot {@standing[kept]}" } else { @standing[kept] }
+  name = if kept < pick_count { "pot {@standing[kept].line}" } else { @standing[kept].line }
   @standing.truncate(kept)
   @take_backs += 1
   @say(line, "You take back {name}.\n{last_view(@fresh("moves").0)}")
 }
 
+fn Lesson.undo(edit self) {
+  last = @standing.find_last_where(choice => choice.is_typed) else panic("nothing was typed")
+  @go_back("undo", last)
+}
+
+fn Lesson.retry(edit self, number: Int) { @go_back("retry {number}", pick_count + number - 1) }
+
+fn Lesson.expect_replies(self) {
+  arguments = if @is_auto { "{@arguments} --auto" } else { @arguments }
+  expect replies(arguments, @typed.join(","))[..@typed.size] == @expected
+}
+
 fn Lesson.act(edit self, edit whim: random.Rng) {
-  choices = choices_in(@fresh("moves").1)
-  move_count = @standing.size - @pick_count
+  choices = @choices()
+  move_count = @standing.size - pick_count
   roll = whim.below(12)
   if roll == 0 and move_count > 0 {
-    number = whim.between(1, move_count)
-    @go_back("retry {number}", 3 + number)
+    @retry(whim.between(1, move_count))
   } else if (roll <= 2 or choices.is_empty()) and not @standing.is_empty() {
-    @go_back("undo", @standing.size - 1)
+    @undo()
   } else if roll <= 5 and move_count >= 0 and choices.size <= 12 {
     // A hint takes too long here while there are more moves than that.
     @hints += 1
@@ -631,7 +666,7 @@ test "hints and take-backs leave no trace in play" with scenarios {
     }
 
     expect lesson.take_backs > 0
-    expect replies(arguments, lesson.typed.join(","))[..lesson.typed.size] == lesson.expected
+    lesson.expect_replies()
   })
 }
 
@@ -809,20 +844,40 @@ test "a retried turn is played for me again if I reach it from further back" wit
 test "with --auto, undoing each choice of a game leaves no trace in play" with scenarios {
   set_time_limit(120s)
   seed = each(0..4)
-  seat = each("", "--second")
-  arguments = "--level apprentice --auto --seed {seed} {seat}"
+  arguments = "--level apprentice --seed {seed} {each("", "--second")}"
   with_tool(() => {
-    var lesson = Lesson { arguments, pick_count: if seat == "" { 4 } else { 3 } }
-    var whim = random.new(seed)
+    var lesson = Lesson { arguments, is_auto: true }, whim = random.new(seed)
     for _ in 0..2 {
-      while whim.choice(choices_in(lesson.fresh("moves").1)) is some(choice) {
-        lesson.choose(choice)
-      }
-
-      while not lesson.standing.is_empty() { lesson.go_back("undo", lesson.standing.size - 1) }
+      lesson.finish_game(edit whim)
+      while not lesson.standing.is_empty() { lesson.undo() }
       lesson.say("undo", nothing_to_take_back)
     }
 
-    expect replies(arguments, lesson.typed.join(","))[..lesson.typed.size] == lesson.expected
+    lesson.expect_replies()
+  })
+}
+
+test "with --auto, every take-back stops on its turn until a choice is typed" with scenarios {
+  set_time_limit(120s)
+  seed = each(0..8)
+  arguments = "--level apprentice --seed {seed} {each("", "--second")}"
+  with_tool(() => {
+    var lesson = Lesson { arguments, is_auto: true }, whim = random.new(seed)
+    for _ in 0..6 {
+      // The turns with no choice come late in a game.
+      lesson.finish_game(edit whim)
+      lesson.retry(lesson.standing.size - pick_count - whim.below(3))
+      for _ in 0..whim.below(4) {
+        question = whim.choice(["show", "moves", "9", "retry 17"]) else panic("there are four")
+        lesson.say(question, lesson.fresh(question).1)
+        if whim.below(2) == 0 {
+          lesson.choose(whim.choice(lesson.choices()) else panic("the game isn't over"))
+        }
+
+        lesson.undo()
+      }
+    }
+
+    lesson.expect_replies()
   })
 }

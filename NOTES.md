@@ -1,8 +1,7 @@
 # Notes
 
 ## Open questions
-1. With `--auto`, what should `undo` do after a turn that was played for me? If it took back only that turn, the program would play it again at once, and I could never get back to my first pick. For now it goes back to my last choice. It could instead stop on that turn, and ask me for once.
-2. With `--auto`, what should `retry` do with a move that was made for me? For now it goes back to just before that move, which is made again, so retrying the last move of a game only counts a take-back. It could instead go back to the choice before that move.
+None.
 
 ## Rules that must always hold
 1. Touching panels never share a color.
@@ -18,6 +17,7 @@
 11. The program never picks or paints for me when I have a choice.
 12. A move that's made for me is legal, and is paid and charged just as if I'd typed it.
 13. With ten or fewer panels left, a hint never gives up a win or a draw that I could force.
+14. After any take-back, nothing is picked or painted until I type a pick or a move.
 
 ## Other rules
 - A color that both painters have run out of is no option, so using its last coat can strand panels.
@@ -32,12 +32,12 @@
 - A line that isn't a legal pick or move gets a reason, and costs no turn. A stranded panel is never said to be reserved or to have claimed a color.
 - An empty line is `show`, and `?` is `help`, at every prompt.
 - Of equally good moves, a hint names the first that `moves` lists. There's no hint in the draft or after the payslip.
-- With `--auto`, each turn on which I have no choice is played for me, even if it strands a panel. That's the last pot, my only legal move, or the near one of just two that paint a panel and its mirror in one color.
+- With `--auto`, each turn on which I have no choice is played for me, even if it strands a panel, unless a take-back has just stopped on it. That's the last pot, my only legal move, or the near one of just two that paint a panel and its mirror in one color.
 - Such a turn reads no line, and prints `You have no choice.` in place of the pots or truck and the prompt. `review` numbers the move, and it isn't a hint.
-- `undo` goes back to the last pick or move that I typed, and names only that one. The turns played for me since then go with it, all as one take-back.
-- A take-back shows the pots, or the truck and standings, as that turn first did. What the computer did before my first pick stays.
+- `undo` goes back to the last pick or move that I typed and that stands, and names only that one. The turns played for me since then go with it, all as one take-back.
+- A take-back shows the pots, or the truck and standings, as that turn first did. What the computer did before my first pick stays. A take-back can't be taken back.
 - `review` numbers my painting moves that still stand from 1. It works in the draft too, where it says that I haven't painted anything yet.
-- `retry` takes one number, written just as `review` writes it, so not `03` or `+3`. It goes back to just before that move, and names only that move. A move that was made for me is then made again.
+- `retry` takes one number, written just as `review` writes it, so not `03` or `+3`. It goes back to just before that move, and names only that move.
 - After the payslip the program waits for `review`, `undo`, `retry`, `help`, `show` or `quit`. Any other line is told that the game is over. A take-back reopens the game.
 - If I've had a hint or a take-back, the payslip ends with a count of both. Each hint that named a move counts, even a repeat, and each `undo` or `retry` that went back counts as one. The counts never go down, and cost no wages.
 - Coaching doesn't slow a game that doesn't use it, and reviewing a whole game takes a few seconds at most.

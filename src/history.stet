@@ -50,8 +50,8 @@ pub fn History.record(edit self, take turn: Turn) {
   }
 }
 
-// Takes back the last turn that the player typed, and those played for them since, which would only
-// be played again. Returns the typed turn, or none if there isn't one.
+// Takes back the last turn that the player typed, and those played for them since. Returns the
+// typed turn, or none if there isn't one.
 pub fn History.undo(edit self) -> Turn? {
   // The turn is just as it was recorded, and the earlier ones stay as they are.
   claim match result {

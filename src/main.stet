@@ -35,11 +35,13 @@ unique type Session {
   level: Level,
   in_color: Bool,
   is_auto: Bool,
+  must_ask: Bool,  // a turn was taken back, and the player hasn't been asked since
   history: History,
 }
 
 // The end of input counts as quitting.
 fn Session.ask(edit self, prompt: Str) -> Command? {
+  @must_ask = false
   Console.print(prompt)
   line = @input.read_line() else return :quit
   commands.parse(line)
@@ -58,19 +60,23 @@ fn Session.review(self) {
 }
 
 fn Session.undo(edit self) {
-  if @history.undo() is some(turn) { go_back(turn) }
+  if @history.undo() is some(turn) { @go_back(turn) }
   Console.print("There's nothing to take back.")
 }
 
 fn Session.retry(edit self, typed: Int?) {
-  if typed is some(number) and @history.retry(number) is some(turn) { go_back(turn) }
+  if typed is some(number) and @history.retry(number) is some(turn) { @go_back(turn) }
   Console.print("Retry which move? Type review to see their numbers.")
 }
 
-fn go_back(turn: Turn) {
+fn Session.go_back(edit self, turn: Turn) {
+  @must_ask = true
   Console.print(messages.taken_back(turn))
   fail WentBack { to: turn.start() }
 }
+
+// Whether a turn with no choice would now be played for the player.
+fn Session.may_skip_asking(self) -> Bool { @is_auto and not @must_ask }
 
 fn Session.run_draft(edit self, layout: Truck, edit picks: Draft) {
   while picks.turn() is some(painter) {
@@ -86,8 +92,9 @@ fn Session.run_draft(edit self, layout: Truck, edit picks: Draft) {
 }
 
 fn Session.player_pot(edit self, layout: Truck, picks: Draft) -> PotIndex {
-  // With --auto the last pot is taken without asking. On any other turn, the player chooses.
-  spec is_auto = (old @is_auto) and any pot: PotIndex { picks.is_last_pot(pot) }
+  // With --auto the last pot is taken without asking, except straight after a take-back. On any
+  // other turn, the player chooses.
+  spec is_auto = (old self).may_skip_asking() and any pot: PotIndex { picks.is_last_pot(pot) }
   claim if is_auto {
     succeeds and picks.is_last_pot(result) and Session.ask never called
   }
@@ -103,7 +110,7 @@ fn Session.player_pot(edit self, layout: Truck, picks: Draft) -> PotIndex {
       and @history.moves == old @history.moves
   }
 
-  if @is_auto and picks.forced_pot() is some(pot) {
+  if @may_skip_asking() and picks.forced_pot() is some(pot) {
     Console.print(messages.no_choice)
     @history.record(:pick(PickTurn { draft: picks, rng: @rng, pot, is_auto: true }))
     return pot
@@ -177,8 +184,9 @@ fn Session.show_game(self, game: Game) {
 }
 
 fn Session.player_move(edit self, game: Game) -> Move {
-  // With --auto and no choice, a legal move is made without asking. Otherwise the player chooses.
-  spec is_auto = (old @is_auto) and not game.has_choice() and not game.is_over()
+  // With --auto and no choice, a legal move is made without asking, except straight after a
+  // take-back. Otherwise the player chooses.
+  spec is_auto = (old self).may_skip_asking() and not game.has_choice() and not game.is_over()
   claim if is_auto {
     succeeds and result == game.forced_move() and Session.ask never called
   }
@@ -193,7 +201,7 @@ fn Session.player_move(edit self, game: Game) -> Move {
       and @history.picks == old @history.picks
   }
 
-  if @is_auto and game.forced_move() is some(move) {
+  if @may_skip_asking() and game.forced_move() is some(move) {
     Console.print(messages.no_choice)
     @history.record(:paint(PaintTurn { game, rng: @rng, move, is_auto: true }))
     return move
@@ -289,6 +297,7 @@ fn play(options: Options) {
     level: options.level,
     in_color,
     is_auto: options.auto,
+    must_ask: false,
     history: History(),
   }
 

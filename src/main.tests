@@ -732,10 +732,32 @@ test "--auto makes a move that strands a panel, and it's charged" with scenarios
     expect said[10].lines()[1..5] == [
       "The computer can't paint anything now.",
       "You have no choice.",
-      "You paint the border N4 amber, reserving F4: Rs 100.",
+      "You paint the border N4 amber: Rs 100.",
       "  That strands F4! You pay Rs 300.",
     ]
     expect said[10].ends_with("1,000     1,400\nThe computer wins by Rs 400.\n")
+  })
+}
+
+test "neither painter is said to reserve a mirror that they strand" with scenarios {
+  with_tool(() => {
+    alone = replies(
+      "--seed 2 --level apprentice",
+      "1,3,5,8,N6 amber,F7 blue,N9 blue,N8 green,F2 red,N4 amber,F5 green,N1 blue",
+    )
+    expect alone[11].lines()[..4] == [
+      "You paint the border N1 blue: Rs 100.",
+      "  That strands F1! You pay Rs 300.",
+      "The computer paints the border N3 green: Rs 100.",
+      "  That strands F3! The computer pays Rs 300.",
+    ]
+
+    with_another = replies(
+      "--seed 21 --level apprentice --second",
+      "3,4,8,2,F7 amber,F2 amber,F4 red,N7 amber,F8 red,F6 amber",
+    )
+    expect with_another[9].lines()[..2]
+      == ["You paint the border F6 amber: Rs 100.", "  That strands N2, N6! You pay Rs 600."]
   })
 }
 

@@ -1,4 +1,6 @@
-import ./fixtures { after, pots_holding, square_game }
+import random
+import ./fixtures { after, pots_holding, random_game, square_game }
+import ./picture
 import ./truck { Panel }
 
 // Three mirrors wait for red, and the computer has the last coat.
@@ -85,6 +87,52 @@ test "a move's report names its pay and the panels that it strands" {
     The computer paints the flower F1 red, finishing your mirror: Rs 400.
       That strands F3, F7! The computer pays Rs 600.
     """
+}
+
+// The color that a panel is waiting for, if its mirror is painted and somebody could still match
+// it.
+fn reservation(game: Game, panel: Panel) -> Color? {
+  color = try game.surfaces[truck.mirror(panel)].color()
+  if Painter.all.any(painter => game.is_legal(painter, Move { panel, color })) {
+    color
+  } else {
+    none
+  }
+}
+
+// Checks what's said of a move, whether it's refused or made.
+fn expect_true_reservation(game: Game, move: Move) {
+  if game.refusal(move) is some(reason) {
+    is_reserved = reservation(game, move.panel) is some(color) and color != move.color
+    expect move_refused(move, reason).contains("reserv") == is_reserved
+    return
+  }
+
+  mirror = truck.mirror(move.panel)
+  said = report(game, move.panel, move.color)
+  if reservation(game.preview(move).game, mirror) is none {
+    expect not said.contains("reserv")
+  } else {
+    expect said.contains(", reserving {panel_name(mirror)}: ")
+  }
+}
+
+test "reports, refusals and pictures show a reservation just when it can be kept" (seed: u32) {
+  var rng = random.new(seed)
+  var game = random_game(edit rng)
+  while rng.choice(game.legal_moves()) is some(move) {
+    _ = game.paint(move)
+    drawing = picture.draw(game.truck, game.surfaces, false).join("\n")
+    for color in Color.all {
+      var reserved_count = 0
+      for panel in 0..panel_count {
+        expect_true_reservation(game, Move { panel, color })
+        if reservation(game, panel) == color { reserved_count += 1 }
+      }
+
+      expect drawing.count("={color.name}") + drawing.count("${color.name}") == reserved_count
+    }
+  }
 }
 
 test "the list of moves counts penalties, and warns of them" {

@@ -18,6 +18,7 @@ None.
 12. A move that's made for me is legal, and is paid and charged just as if I'd typed it.
 13. With ten or fewer panels left, a hint never gives up a win or a draw that I could force.
 14. After any take-back, nothing is picked or painted until I type a pick or a move.
+15. No message says that a stranded panel is reserved.
 
 ## Other rules
 - A color that both painters have run out of is no option, so using its last coat can strand panels.
@@ -29,7 +30,8 @@ None.
 - A move that strands both panels of a pair is charged for each. Wages can go below zero.
 - The apprentice, journeyman and ustad look 0, 2 and 4 moves past their own. The apprentice drafts the fullest pot, and the others rehearse 4 and 12 games with each pot.
 - Equal wages are a draw.
-- A line that isn't a legal pick or move gets a reason, and costs no turn. A stranded panel is never said to be reserved or to have claimed a color.
+- A line that isn't a legal pick or move gets a reason, and costs no turn. A stranded panel is never said to have claimed a color.
+- A move that strands its own mirror names no reservation. One that strands only other panels still says what it reserves.
 - An empty line is `show`, and `?` is `help`, at every prompt.
 - Of equally good moves, a hint names the first that `moves` lists. There's no hint in the draft or after the payslip.
 - With `--auto`, each turn on which I have no choice is played for me, even if it strands a panel, unless a take-back has just stopped on it. That's the last pot, my only legal move, or the near one of just two that paint a panel and its mirror in one color.

@@ -91,6 +91,7 @@ Each proof is about one step of a game, such as making a move or working out a h
 - Each motif's rate, and whole games again, against a slow model of the rules.
 - That the computer drafts the pot whose rehearsals went best, finds a trap and beats random play.
 - That generating a truck finishes and fills each side, and dealing the pots.
+- That no message or picture says that a stranded panel is reserved.
 - Reading commands, the messages, the payslip's rows, the picture and its colors, and the exit codes.
 
 ## What's checked as it runs

@@ -75,18 +75,21 @@ pub fn standings(game: Game) -> Text {
     .join("\n")
 }
 
+// `game` is as the move left it.
 pub fn move_made(game: Game, painter: Painter, move: Move, receipt: Receipt) -> Text {
   motif = game.truck.design(move.panel).motif
+  mirror = truck.mirror(move.panel)
   effect = match (receipt.job, painter) {
-    (:opening, _) => "reserving {panel_name(truck.mirror(move.panel))}"
-    (:own_mirror, :player) => "finishing your own mirror"
-    (:own_mirror, :computer) => "finishing its own mirror"
-    (:rival_mirror, :player) => "finishing the computer's mirror"
-    (:rival_mirror, :computer) => "finishing your mirror"
+    (:opening, _) if game.surfaces[mirror] is :stranded(_) => ""
+    (:opening, _) => ", reserving {panel_name(mirror)}"
+    (:own_mirror, :player) => ", finishing your own mirror"
+    (:own_mirror, :computer) => ", finishing its own mirror"
+    (:rival_mirror, :player) => ", finishing the computer's mirror"
+    (:rival_mirror, :computer) => ", finishing your mirror"
   }
 
   what = "the {motif.name} {panel_name(move.panel)} {move.color.name}"
-  line = "{subject(painter)} {verb(painter, "paint")} {what}, {effect}: {rupees(receipt.pay)}."
+  line = "{subject(painter)} {verb(painter, "paint")} {what}{effect}: {rupees(receipt.pay)}."
   if receipt.stranded.is_empty() { return line }
   names = receipt.stranded.map(panel => panel_name(panel)).join(", ")
   "{line}\n  That strands {names}! {subject(painter)} {verb(painter, "pay")} {rupees(receipt.charge())}."

@@ -89,6 +89,14 @@ test "a move's report names its pay and the panels that it strands" {
     """
 }
 
+test "a move that strands only other panels still says what it reserves" {
+  game = after(square_game([9, 9, 9, 9], [9, 9, 9, 9]), [(1, :red), (3, :amber), (5, :green)])
+  expect report(game, 7, :blue) == """
+    The computer paints the flower N8 blue, reserving F8: Rs 200.
+      That strands N5, F5! The computer pays Rs 600.
+    """
+}
+
 // The color that a panel is waiting for, if its mirror is painted and somebody could still match
 // it.
 fn reservation(game: Game, panel: Panel) -> Color? {

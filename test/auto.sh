@@ -10,7 +10,7 @@ for level in apprentice journeyman ustad; do
   for seat in "" --second; do
     "$PROGRAM" --level "$level" --seed 0 $seat --auto < moves > auto
     grep -A1 -x 'You have no choice.' auto | grep -q '^You paint '
-    sed -nE 's/^You take pot (.):.*/\1/p; s/^You paint the [a-z]+ ([^,]+),.*/\1/p' auto > choices
+    sed -nE 's/^You take pot (.):.*/\1/p; s/^You paint the [a-z]+ ([^,:]+)[,:].*/\1/p' auto > choices
     "$PROGRAM" --level "$level" --seed 0 $seat < choices > typed
     events typed > expected
     events auto | diff expected - || { echo "$level $seat: --auto changed the game"; exit 1; }

@@ -37,7 +37,7 @@ None.
 - With `--auto`, each turn on which I have no choice is played for me, even if it strands a panel, unless a take-back has just stopped on it. That's the last pot, my only legal move, or the near one of just two that paint a panel and its mirror in one color.
 - Such a turn reads no line, and prints `You have no choice.` in place of the pots or truck and the prompt. `review` numbers the move, and it isn't a hint.
 - `undo` goes back to the last pick or move that I typed and that stands, and names only that one. The turns played for me since then go with it, all as one take-back.
-- A take-back shows the pots, or the truck and standings, as that turn first did. What the computer did before my first pick stays. A take-back can't be taken back.
+- A take-back shows the pots, or the truck and standings, as they stood on that turn. What the computer did before my first pick stays. A take-back can't be taken back.
 - `review` numbers my painting moves that still stand from 1. It works in the draft too, where it says that I haven't painted anything yet.
 - `retry` takes one number, written just as `review` writes it, so not `03` or `+3`. It goes back to just before that move, and names only that move.
 - After the payslip the program waits for `review`, `undo`, `retry`, `help`, `show` or `quit`. Any other line is told that the game is over. A take-back reopens the game.

@@ -74,7 +74,7 @@ Each proof is about one step of a game, such as making a move or working out a h
 - A hint is a legal move that no other outscores, by that same score. It looks four moves ahead while eleven or more panels are left, and otherwise to the end of the game. A tie goes to the first in the list of legal moves.
 - With ten or fewer panels left, the coach's score for a move is exactly the most that you can then be sure to add to your lead by the payslip. So a hint never gives up a win, a draw or any lead that you could force.
 - A review calls a move good exactly when no other outscores it by Rs 50 or more, so it always calls a hint good. Otherwise it names the hint, and the gap to the nearest Rs 100.
-- `--auto` tells correctly whether you have a choice. When you don't, it takes the last pot or makes a legal move, the near one of a pair, without asking, unless a take-back has just stopped on that turn. That nothing is picked or painted for you on other turns is only tested.
+- `--auto` tells correctly whether you have a choice. When you don't, it takes the last pot or makes a legal move, the near one of a pair, without asking, unless a take-back has just stopped on that turn. Telling which turn that is, and that nothing is picked or painted for you on other turns, are only tested.
 - Saving a turn of yours keeps the pots or the game just as they stood, with the computer's random numbers. Nothing that you type on your turn uses up one of those numbers.
 - `undo` fetches the last saved turn that wasn't played for you, and `retry` the move with that number, just as it was saved. They drop that turn and the later ones, and keep the earlier ones. Starting play again from there is only tested.
 - An `undo` or `retry` that goes back adds one to the count of take-backs, and never lowers the count of hints.
@@ -85,7 +85,7 @@ Each proof is about one step of a game, such as making a move or working out a h
 - That whenever you have a choice, and always without `--auto`, you're asked, and the pick or move is the one that you typed.
 - That each turn of yours is saved until you take it back, which hints count, and that the payslip's counts never go down.
 - That after any take-back, nothing is picked or painted until you type a pick or a move, which then counts as typed.
-- That after a take-back the game otherwise shows and plays just as a fresh one does, given only the picks and moves that stand, and that hints and reviews don't change it.
+- That after a take-back the game plays on just as a fresh one does, and shows the same, given only the picks and moves that stand, and that hints and reviews don't change it.
 - That `--auto` is on for the whole game just when you give it, what its turns print, and that the game then goes and pays as it does when you type the same picks and moves.
 - That hints and reviews are asked about the right turns, how moves are numbered, how long a review takes, and the prompt after the payslip.
 - Each motif's rate, and whole games again, against a slow model of the rules.

@@ -94,7 +94,9 @@ fn Session.run_draft(edit self, layout: Truck, edit picks: Draft) {
 fn Session.player_pot(edit self, layout: Truck, picks: Draft) -> PotIndex {
   // With --auto the last pot is taken without asking, except straight after a take-back. On any
   // other turn, the player chooses.
-  spec is_auto = (old self).may_skip_asking() and any pot: PotIndex { picks.is_last_pot(pot) }
+  spec is_auto = (old @is_auto)
+    and not (old @must_ask)
+    and any pot: PotIndex { picks.is_last_pot(pot) }
   claim if is_auto {
     succeeds and picks.is_last_pot(result) and Session.ask never called
   }
@@ -186,7 +188,8 @@ fn Session.show_game(self, game: Game) {
 fn Session.player_move(edit self, game: Game) -> Move {
   // With --auto and no choice, a legal move is made without asking, except straight after a
   // take-back. Otherwise the player chooses.
-  spec is_auto = (old self).may_skip_asking() and not game.has_choice() and not game.is_over()
+  spec is_auto =
+    (old @is_auto) and not (old @must_ask) and not game.has_choice() and not game.is_over()
   claim if is_auto {
     succeeds and result == game.forced_move() and Session.ask never called
   }

@@ -1,10 +1,9 @@
 import random
 import ./draft { Painter }
-import ./fixtures { after, random_game, square_game }
+import ./fixtures { last_red_coat, random_game }
 
 test "a hint turns down double pay that would strand two panels" {
-  // Three mirrors wait for red, and the painter has the last coat.
-  game = after(square_game([2, 1, 0, 0], [2, 0, 0, 2]), [(0, :red), (2, :red), (6, :red)])
+  game = last_red_coat()
   expect game.preview(Move { panel: 9, color: :red }).receipt.net() == 400 - 600
   expect hint(game).color == :blue
 }

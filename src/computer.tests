@@ -1,5 +1,5 @@
 import random
-import ./fixtures { after, pots_holding, random_game, square_game, square_truck }
+import ./fixtures { after, last_red_coat, pots_holding, random_game, square_game, square_truck }
 
 fn chosen(game: Game, level: Level, seed: u32) -> Move {
   var rng = random.new(seed)
@@ -12,8 +12,7 @@ test "it finishes a rival's mirror when that's safe" (seed: u32) {
 }
 
 test "it turns down double pay that would strand two panels" (level: Level, seed: u32) {
-  // Three mirrors wait for red, and the computer has the last coat.
-  game = after(square_game([2, 1, 0, 0], [2, 0, 0, 2]), [(0, :red), (2, :red), (6, :red)])
+  game = last_red_coat()
   expect game.preview(Move { panel: 9, color: :red }).receipt.net() == 400 - 600
   expect chosen(game, level, seed).color == :blue
 }
@@ -41,13 +40,17 @@ fn plain_lead(game: Game, painter: Painter, lookahead: Int) -> Int {
   (if game.turn == painter { leads.max() } else { leads.min() }) else panic("there's a move")
 }
 
+// The plain search can only afford to look far when there are few moves.
+fn affordable_lookahead(game: Game, edit rng: random.Rng) -> Size {
+  choices = game.legal_moves().size
+  if choices <= 6 { 4 } else if choices <= 24 { 2 } else { rng.below(2) }
+}
+
 test "it chooses as well as a plain search does" {
   var rng = random.new(each(0..12))
   var game = random_game(edit rng)
   while rng.choice(game.legal_moves()) is some(random_move) {
-    // The plain search can only afford to look far when there are few moves.
-    choices = game.legal_moves().size
-    lookahead = if choices <= 6 { 4 } else if choices <= 24 { 2 } else { rng.below(2) }
+    lookahead = affordable_lookahead(game, edit rng)
     move = choose_move(game, lookahead, edit rng) else panic("the game isn't over")
     expect plain_lead(after(game, [(move.panel, move.color)]), game.turn, lookahead)
       == plain_lead(game, game.turn, lookahead + 1)
@@ -62,7 +65,7 @@ test "the first best move is the first that a plain search scores highest" {
   var game = random_game(edit rng)
   while rng.choice(game.legal_moves()) is some(random_move) {
     moves = game.legal_moves()
-    lookahead = if moves.size <= 6 { 4 } else if moves.size <= 24 { 2 } else { rng.below(2) }
+    lookahead = affordable_lookahead(game, edit rng)
     leads =
       moves.map(move => plain_lead(after(game, [(move.panel, move.color)]), game.turn, lookahead))
     expect moves.find(first_best_move(game, lookahead))

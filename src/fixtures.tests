@@ -42,8 +42,19 @@ pub fn random_game(edit rng: random.Rng) -> Game {
   Game.after_draft(truck.generate(edit rng), picks)
 }
 
+// The game once these moves are made, each by the painter whose turn it is.
 pub fn after(start: Game, moves: [(Panel, Color)]) -> Game {
   var game = start
   for (panel, color) in moves { _ = game.paint(Move { panel, color }) }
   game
+}
+
+// Neither painter will run out of any color.
+pub fn well_stocked(layout: Truck = square_truck()) -> Game {
+  Game(layout, [9, 9, 9, 9], [9, 9, 9, 9], :player)
+}
+
+// Three mirrors wait for red, and the computer, whose turn it is, has the last coat.
+pub fn last_red_coat() -> Game {
+  after(square_game([2, 1, 0, 0], [2, 0, 0, 2]), [(0, :red), (2, :red), (6, :red)])
 }

@@ -1,15 +1,8 @@
 import random
-import ./fixtures { random_game, square_game }
-
-fn Game.play(edit self, moves: [(Panel, Color)]) {
-  for (panel, color) in moves { _ = @paint(Move { panel, color }) }
-}
-
-fn well_stocked() -> Game { square_game([9, 9, 9, 9], [9, 9, 9, 9]) }
+import ./fixtures { after, random_game, square_game, well_stocked }
 
 test "a panel restricts its neighbors on both sides, and reserves its mirror" {
-  var game = well_stocked()
-  game.play([(0, :red)])
+  game = after(well_stocked(), [(0, :red)])
   expect game.refusal(Move { panel: 0, color: :blue }) == Refusal.already_painted
   expect game.refusal(Move { panel: 1, color: :red }) == Refusal.clashes_with(0)
   expect game.refusal(Move { panel: 10, color: :red }) == Refusal.clashes_with(9)
@@ -19,36 +12,32 @@ test "a panel restricts its neighbors on both sides, and reserves its mirror" {
 }
 
 test "a rival's mirror pays double, and your own pays the plain rate" {
-  var game = well_stocked()
-  game.play([(0, :red), (9, :red)])
+  var game = after(well_stocked(), [(0, :red), (9, :red)])
   expect (game.wages(:player), game.wages(:computer)) == (200, 400)
-  game.play([(1, :blue), (2, :red), (10, :blue)])
+  game = after(game, [(1, :blue), (2, :red), (10, :blue)])
   expect (game.wages(:player), game.wages(:computer)) == (600, 600)
 }
 
 test "the fourth color around a design strands both of its panels, and they're charged once" {
-  var game = well_stocked()
-  game.play([(1, :red), (3, :amber), (5, :green), (7, :blue)])
+  var game = after(well_stocked(), [(1, :red), (3, :amber), (5, :green), (7, :blue)])
   expect game.surfaces[4] == :stranded(:computer) and game.surfaces[13] == :stranded(:computer)
   expect (game.wages(:player), game.wages(:computer)) == (400, 400 - 600)
   expect game.refusal(Move { panel: 4, color: :red }) == Refusal.is_stranded
 
-  game.play([(10, :red), (12, :amber)])
+  game = after(game, [(10, :red), (12, :amber)])
   expect (game.wages(:player), game.wages(:computer)) == (600, 0)
 }
 
 test "the last coat of a color strands the mirrors that wait for it" {
-  var game = square_game([1, 9, 9, 9], [1, 9, 9, 9])
-  game.play([(0, :red)])
+  var game = after(square_game([1, 9, 9, 9], [1, 9, 9, 9]), [(0, :red)])
   expect game.surfaces[9].allows(:red)  // The computer could still paint it.
-  game.play([(8, :red)])
+  game = after(game, [(8, :red)])
   expect game.surfaces[9] == :stranded(:computer) and game.surfaces[17] == :stranded(:computer)
   expect (game.wages(:player), game.wages(:computer)) == (200, 200 - 600)
 }
 
 test "a stranded panel isn't blamed for a refusal" {
-  var game = square_game([2, 9, 9, 9], [1, 9, 9, 9])
-  game.play([(0, :red), (2, :red), (11, :red)])
+  game = after(square_game([2, 9, 9, 9], [1, 9, 9, 9]), [(0, :red), (2, :red), (11, :red)])
   expect game.surfaces[9] == :stranded(:player)
   expect game.refusal(Move { panel: 12, color: :red }) == Refusal.out_of_paint
 
@@ -60,7 +49,7 @@ test "a stranded panel isn't blamed for a refusal" {
 test "you can't use your rival's paint, and a painter who can't move is passed over" {
   var game = square_game([9, 0, 0, 0], [0, 0, 0, 2])
   expect game.paint(Move { panel: 0, color: :blue }) fails Refusal.out_of_paint
-  game.play([(0, :red), (4, :blue), (9, :red), (13, :blue), (2, :red)])
+  game = after(game, [(0, :red), (4, :blue), (9, :red), (13, :blue), (2, :red)])
   expect game.turn == :player and not game.is_over()
 }
 
@@ -71,7 +60,7 @@ fn endgame(finished: [Panel], red: Size, amber: Size) -> Game {
   var game = square_game([red, amber, greens, finished.size - greens], [9, 9, 9, 9])
   for panel in finished {
     color: Color = if panel % 2 == 0 { :green } else { :blue }
-    game.play([(panel, color), (mirror(panel), color)])
+    game = after(game, [(panel, color), (mirror(panel), color)])
   }
 
   game
@@ -84,16 +73,17 @@ test "a panel and its mirror in one color are no choice, but two colors are" {
 }
 
 test "an only move is forced, even on the far side, and a finished game has none" {
-  var game = endgame([1, 2, 3, 4, 5, 6, 7], red: 2, amber: 0)
-  game.play([(0, :red), (8, :amber)])
+  var game = after(endgame([1, 2, 3, 4, 5, 6, 7], red: 2, amber: 0), [(0, :red), (8, :amber)])
   expect game.forced_move() == Move { panel: 9, color: :red }
-  game.play([(9, :red), (17, :amber)])
+  game = after(game, [(9, :red), (17, :amber)])
   expect game.is_over() and game.forced_move() is none
 }
 
 test "two panels that aren't mirrors are a choice, even in one color" {
-  var game = endgame([1, 2, 3, 4, 5, 6, 7], red: 2, amber: 0)
-  game.play([(each(0, 9), :red), (each(8, 17), :red)])
+  game = after(endgame([1, 2, 3, 4, 5, 6, 7], red: 2, amber: 0), [
+    (each(0, 9), :red),
+    (each(8, 17), :red),
+  ])
   expect game.legal_moves().size == 2 and game.forced_move() is none
 }
 

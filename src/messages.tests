@@ -1,12 +1,7 @@
 import random
-import ./fixtures { after, pots_holding, random_game, square_game }
+import ./fixtures { after, last_red_coat, pots_holding, random_game, square_game, well_stocked }
 import ./picture
 import ./truck { Panel }
-
-// Three mirrors wait for red, and the computer has the last coat.
-fn last_red_coat() -> Game {
-  after(square_game([2, 1, 0, 0], [2, 0, 0, 2]), [(0, :red), (2, :red), (6, :red)])
-}
 
 test "the standings show wages and the paint that's left" {
   expect standings(last_red_coat()) == """
@@ -35,9 +30,7 @@ test "the pots are shown by number until they're taken, and then by owner" {
 }
 
 // The player and then the computer have each opened a pair, N1 in red and N3 in blue.
-fn two_pairs_open() -> Game {
-  after(square_game([9, 9, 9, 9], [9, 9, 9, 9]), [(0, :red), (2, :blue)])
-}
+fn two_pairs_open() -> Game { after(well_stocked(), [(0, :red), (2, :blue)]) }
 
 fn report(game: Game, panel: Panel, color: Color) -> Text {
   step = game.preview(Move { panel, color })
@@ -90,7 +83,7 @@ test "a move's report names its pay and the panels that it strands" {
 }
 
 test "a move that strands only other panels still says what it reserves" {
-  game = after(square_game([9, 9, 9, 9], [9, 9, 9, 9]), [(1, :red), (3, :amber), (5, :green)])
+  game = after(well_stocked(), [(1, :red), (3, :amber), (5, :green)])
   expect report(game, 7, :blue) == """
     The computer paints the flower N8 blue, reserving F8: Rs 200.
       That strands N5, F5! The computer pays Rs 600.

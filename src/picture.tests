@@ -1,14 +1,10 @@
 import random
-import ./fixtures { after, random_game, square_game }
-import ./game { Game, Move }
+import ./fixtures { after, random_game, square_game, well_stocked }
 
 test "a truck with painted, reserved, stranded and open panels" {
   var rng = random.new(8)
-  var game = Game(truck.generate(edit rng), [9, 9, 9, 9], [9, 9, 9, 9], :player)
-  for (panel, color) in [(1, Color.red), (2, :amber), (3, :green), (17, :blue), (10, :red)] {
-    _ = game.paint(Move { panel, color })
-  }
-
+  start = well_stocked(truck.generate(edit rng))
+  game = after(start, [(1, :red), (2, :amber), (3, :green), (17, :blue), (10, :red)])
   expect draw(game.truck, game.surfaces, false).join("\n") + "\n" == expected_picture.utf8_lossy()
 }
 
@@ -45,7 +41,7 @@ test "a picture names every panel, fits 80 columns, and says the same in color" 
 
 test "paint, reservations and options are drawn in their own color" {
   (color, ansi) = each((Color.red, 1), (Color.green, 2), (Color.amber, 3), (Color.blue, 4))
-  game = after(square_game([9, 9, 9, 9], [9, 9, 9, 9]), [(0, color)])
+  game = after(well_stocked(), [(0, color)])
   text = draw(game.truck, game.surfaces, true).join("\n")
   expect text.contains("\u{1b}[0;30;10{ansi}m{color.name.upper_ascii()}")
   expect text.contains("\u{1b}[0;9{ansi}m={color.name}")

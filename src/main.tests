@@ -1,23 +1,13 @@
 // These tests run the real main on a simulated machine. Most use the apprentice, which is quick.
 import server/scenarios { becomes_true, run_command, start_command }
-import ./draft { Color }
-
-fn with_tool(scene: fn()) { scenarios.run(main, autostart: false, scene) }
-
-const every_pot = "1\n2\n3\n4\n5\n6\n7\n8\n"
-
-// Plays a whole game blind, by trying every pot and then every move. One round is enough, since a
-// move that has been refused never becomes legal.
-fn blind_input() -> Text {
-  var moves = ""
-  for number in 1..=9 {
-    for side in ["N", "F"] {
-      for color in ["red", "amber", "green", "blue"] { moves.add("{side}{number} {color}\n") }
-    }
-  }
-
-  every_pot + moves
+import ./end_to_end/dialogue { Rival, expect_game, expected_game }
+import ./end_to_end/lesson { Lesson, pick_count }
+import ./end_to_end/transcript {
+  blind_input, choices_in, end_prompt, every_pot, last_view, nothing_to_take_back, replies,
+  retry_which,
 }
+
+pub fn with_tool(scene: fn()) { scenarios.run(main, autostart: false, scene) }
 
 // What a game printed up to the end of its payslip. The rest of a blind input is refused after
 // that.
@@ -52,165 +42,6 @@ test "a whole game ends with wages that match the moves that were announced" wit
     expect total.words().list() == ["Total", player.with_commas(), rival.with_commas()]
     expect verdict.starts_with("You win") == (player > rival)
     expect verdict.starts_with("The computer wins") == (player < rival)
-  })
-}
-
-// What a player types in a game, and all that the program should print.
-data Dialogue { typed: Text = "", printed: Text = "" }
-
-const pot_prompt = "Pick a pot by its number. Each coat paints one panel."
-const move_prompt = "Your move? Type a panel and a color, or moves, help or quit."
-const end_prompt = "Game over. Type review, undo, retry and a number, or quit."
-
-fn Dialogue.print(edit self, text: Str) { @printed.add("{text}\n") }
-
-fn Dialogue.answer(edit self, prompt: Str, line: Str) {
-  @print(prompt)
-  @typed.add("{line}\n")
-}
-
-// A question or a mistake, which gets a reply and costs no turn.
-fn Dialogue.aside(edit self, prompt: Str, line: Str, reply: Str) {
-  @answer(prompt, line)
-  @print(reply)
-}
-
-fn drawing(layout: Truck, surfaces: game.Surfaces) -> Text {
-  "\n" + picture.draw(layout, surfaces, false).join("\n")
-}
-
-// The player asks every question and makes every kind of mistake, and then picks a pot.
-fn Dialogue.pick(edit self, layout: Truck, picks: Draft, pot: PotIndex) {
-  pots = messages.pots(picks)
-  @print("\n{pots}")
-  @aside(pot_prompt, "help", messages.rules())
-  @aside(pot_prompt, "moves", pots)
-  @aside(pot_prompt, "", "{drawing(layout, game.unpainted)}\n{pots}")
-  @aside(pot_prompt, "n1 red", "Painting starts when all the pots are taken.")
-  @aside(pot_prompt, "hint", "Painting starts when all the pots are taken.")
-  @aside(pot_prompt, "review", "You haven't painted anything yet.")
-  @aside(pot_prompt, "retry 1", "Retry which move? Type review to see their numbers.")
-  @aside(pot_prompt, "9", "That isn't a pot's number. Type help for the rules.")
-  for index, owner in picks.owners {
-    if owner is not none {
-      @aside(pot_prompt, "{index + 1}", "Pot {index + 1} is taken.")
-    }
-  }
-
-  @answer(pot_prompt, "{pot + 1}")
-}
-
-fn typed_move(move: Move) -> Text { "{truck.panel_name(move.panel)} {move.color.name}" }
-
-// The player asks every question and tries each wrong color on a panel, and then paints it.
-fn Dialogue.paint(edit self, duel: Game, move: Move) {
-  position = "{drawing(duel.truck, duel.surfaces)}\n{messages.standings(duel)}"
-  @print(position)
-  @aside(move_prompt, "help", messages.rules())
-  @aside(move_prompt, "moves", messages.legal_moves(duel))
-  @aside(move_prompt, "show", position)
-  @aside(move_prompt, "1", "That isn't a move. One looks like N3 red.")
-  for color in Color.all {
-    tried = Move { ..move, color }
-    if duel.refusal(tried) is some(reason) {
-      @aside(move_prompt, typed_move(tried), messages.move_refused(tried, reason))
-    }
-  }
-
-  @answer(move_prompt, typed_move(move))
-}
-
-// The player asks every question and tries to play on, and then quits.
-fn Dialogue.leave(edit self, duel: Game) {
-  ending = "{drawing(duel.truck, duel.surfaces)}\n\n{messages.payslip(duel)}"
-  @print(ending)
-  for line in ["hint", "moves", "N1 red", "3", "again"] {
-    @aside(end_prompt, line, "The game is over.")
-  }
-
-  @aside(end_prompt, "help", messages.rules())
-  @aside(end_prompt, "show", ending)
-  @aside(end_prompt, "", ending)
-  @aside(end_prompt, "retry 17", "Retry which move? Type review to see their numbers.")
-  @aside(end_prompt, "quit", "Khuda hafiz!")
-}
-
-// How hard the computer should think at each level. This doesn't read the program's own table.
-table Rival  | option: Str          | lookahead: Size | rehearsals: Size {
-  apprentice | "--level apprentice" | 0               | 0
-  journeyman | ""                   | 2               | 4
-  ustad      | "--level ustad"      | 4               | 12
-}
-
-// The moves differ in nothing but the side of the truck.
-fn are_alike(moves: [Move]) -> Bool {
-  moves.all(move => typed_move(move)[1..] == typed_move(moves[0])[1..])
-}
-
-// A whole game, in which the player picks and paints at random.
-fn expected_game(seed: u32, rival: Rival, first: Painter, is_auto: Bool = false) -> Dialogue {
-  var dialogue = Dialogue {}, rng = random.new(seed), whim = random.new(seed)
-  layout = truck.generate(edit rng)
-  dialogue.print("PANELS OF THE TRUCK - truck {seed}, against the {rival.name}\n")
-  dialogue.print("{messages.rules()}\n{drawing(layout, game.unpainted)}")
-
-  var picks = Draft(draft.deal(edit rng), first)
-  while picks.turn() is some(painter) {
-    choice: PotIndex? = match painter {
-      :player => whim.choice(picks.free_pots())
-      :computer => computer.choose_pot(layout, picks, rival.rehearsals, edit rng)
-    }
-
-    pot = choice else panic("a pot is left")
-    if painter is :player and is_auto and picks.free_pots() == [pot] {
-      dialogue.print("You have no choice.")
-    } else if painter is :player {
-      dialogue.pick(layout, picks, pot)
-    }
-
-    picks.pick(pot)
-    dialogue.print(messages.pot_picked(picks, painter, pot))
-  }
-
-  var duel = Game.after_draft(layout, picks), previous = first.rival()
-  while not duel.is_over() {
-    painter = duel.turn
-    match (previous, painter) {
-      (:player, :player) => dialogue.print("The computer can't paint anything now.")
-      (:computer, :computer) => dialogue.print("You can't paint anything now.")
-      else => {}
-    }
-
-    choice: Move? = match painter {
-      :player => whim.choice(duel.legal_moves())
-      :computer => computer.choose_move(duel, rival.lookahead, edit rng)
-    }
-
-    var move = choice else panic("a move is left")
-    if painter is :player and is_auto and are_alike(duel.legal_moves()) {
-      dialogue.print("You have no choice.")
-      move = duel.legal_moves().first_where(other => typed_move(other).starts_with("N")) else move
-    } else if painter is :player {
-      dialogue.paint(duel, move)
-    }
-
-    receipt = duel.paint(move)
-    dialogue.print(messages.move_made(duel, painter, move, receipt))
-    previous = painter
-  }
-
-  dialogue.leave(duel)
-  dialogue
-}
-
-fn expect_game(seed: u32, rival: Rival, first: Painter, is_auto: Bool = false) {
-  dialogue = expected_game(seed, rival, first, is_auto)
-  seat = if first is :computer { "--second" } else { "" }
-  auto = if is_auto { "--auto" } else { "" }
-  with_tool(() => {
-    run = run_command("--seed {seed} {rival.option} {seat} {auto}", input: dialogue.typed)
-    expect run.exit_code == 0 and run.stderr == ""
-    expect run.stdout == dialogue.printed
   })
 }
 
@@ -316,27 +147,6 @@ test "bad options are refused" with scenarios {
   with_tool(() => { expect run_command(arguments).exit_code == 2 })
 }
 
-// Plays a game, and returns what followed each line that was typed. `lines` has a comma after each
-// line but the last.
-fn replies(arguments: Str, lines: Str) -> List<Text> { copy screens(arguments, lines)[1..] }
-
-// The same, starting with what's printed before the first prompt.
-fn screens(arguments: Str, lines: Str) -> List<Text> {
-  run = run_command(arguments, input: lines.replace(",", "\n") + "\n")
-  expect run.exit_code == 0 and run.stderr == ""
-
-  var parts: List<Text> = [""]
-  for line in run.stdout.lines() {
-    if line == pot_prompt or line == move_prompt or line == end_prompt {
-      parts.push("")
-    } else {
-      parts[parts.size - 1].add("{line}\n")
-    }
-  }
-
-  parts
-}
-
 test "a hint names the ustad's move, and a review compares each move with it" with scenarios {
   set_time_limit(120s)
   with_tool(() => {
@@ -403,11 +213,6 @@ test "stranded panels don't count among those that are left" with scenarios {
   })
 }
 
-const nothing_to_take_back = "There's nothing to take back.\n"
-
-// The pots or the truck that a reply ends with, without the picks and moves that led to it.
-fn last_view(reply: Str) -> Text { "\n{reply.split_text("\n\n").last() else panic("no view")}" }
-
 test "undo takes back picks as far as the first, and the computer then picks as it did"
     with scenarios {
   set_time_limit(120s)
@@ -440,8 +245,6 @@ test "undo goes out of the painting and into the draft" with scenarios {
     expect said[8..] == replies(arguments, "7,1,8,5,review,N1 red")[2..]
   })
 }
-
-const retry_which = "Retry which move? Type review to see their numbers.\n"
 
 test "a take-back frees stranded panels, and retry takes only a number from the review"
     with scenarios {
@@ -542,117 +345,6 @@ test "each hint that names a move counts, and nothing that's refused does" with 
     expect said[18].ends_with("You win by Rs 500. Shabash!\nHints: 2. Take-backs: 0.\n")
     expect said[20].ends_with("You win by Rs 500. Shabash!\nHints: 2. Take-backs: 1.\n")
   })
-}
-
-// The picks or moves that a reply to `moves` offers.
-fn choices_in(listing: Str) -> List<Text> {
-  var choices = List<Text>()
-  for line in listing.lines() {
-    for word in line.words() {
-      if word.starts_with("[") { choices.push(word[1..2]) }
-      if line[0] is 'N' | 'F' and Color.from_name(word) is not none {
-        choices.push("{line[..2]} {word}")
-      }
-    }
-  }
-
-  choices
-}
-
-// The last pot, an only move, or the near one of a pair in one color.
-fn only_choice(choices: [Text]) -> Text? {
-  match choices {
-    [only] => only
-    [near, far] if far == near.replace("N", "F") => near
-    else => none
-  }
-}
-
-const pick_count = 4
-
-data Choice { line: Text, is_typed: Bool }
-
-// A game with coaching. Each reply that it expects comes from a fresh game without --auto, in which
-// nothing is typed but the picks and moves that stand.
-data Lesson {
-  arguments: Text,
-  is_auto: Bool = false,
-  standing: List<Choice> = [],
-  typed: List<Text> = [],
-  expected: List<Text> = [],
-  hints: Int = 0,
-  take_backs: Int = 0,
-}
-
-// What the fresh game prints for the last choice that stands, and then for one question.
-fn Lesson.fresh(self, question: Str) -> (Text, Text) {
-  var lines = @standing.map(choice => choice.line)
-  lines.push(question)
-  said = screens(@arguments, lines.join(","))
-  (said[@standing.size], said[@standing.size + 1])
-}
-
-fn Lesson.choices(self) -> List<Text> { choices_in(@fresh("moves").1) }
-
-fn Lesson.say(edit self, line: Str, reply: Str) {
-  @typed.push(line)
-  @expected.push(reply)
-}
-
-fn Lesson.choose(edit self, choice: Str) {
-  @standing.push(Choice { line: choice, is_typed: true })
-  var reply = @fresh("moves").0
-  while @is_auto and only_choice(@choices()) is some(line) {
-    @standing.push(Choice { line, is_typed: false })
-    reply = "{reply.trim_suffix(last_view(reply))}You have no choice.\n{@fresh("moves").0}"
-  }
-
-  if reply.contains("Wages, in rupees") and @hints + @take_backs > 0 {
-    reply.add("Hints: {@hints}. Take-backs: {@take_backs}.\n")
-  }
-
-  @say(choice, reply)
-}
-
-fn Lesson.finish_game(edit self, edit whim: random.Rng) {
-  while whim.choice(@choices()) is some(choice) { @choose(choice) }
-}
-
-// Types a line that should leave only the first `kept` choices standing, and show the next turn.
-fn Lesson.go_back(edit self, line: Str, kept: Size) {
-  name = if kept < pick_count { "pot {@standing[kept].line}" } else { @standing[kept].line }
-  @standing.truncate(kept)
-  @take_backs += 1
-  @say(line, "You take back {name}.\n{last_view(@fresh("moves").0)}")
-}
-
-fn Lesson.undo(edit self) {
-  last = @standing.find_last_where(choice => choice.is_typed) else panic("nothing was typed")
-  @go_back("undo", last)
-}
-
-fn Lesson.retry(edit self, number: Int) { @go_back("retry {number}", pick_count + number - 1) }
-
-fn Lesson.expect_replies(self) {
-  arguments = if @is_auto { "{@arguments} --auto" } else { @arguments }
-  expect replies(arguments, @typed.join(","))[..@typed.size] == @expected
-}
-
-fn Lesson.act(edit self, edit whim: random.Rng) {
-  choices = @choices()
-  move_count = @standing.size - pick_count
-  roll = whim.below(12)
-  if roll == 0 and move_count > 0 {
-    @retry(whim.between(1, move_count))
-  } else if (roll <= 2 or choices.is_empty()) and not @standing.is_empty() {
-    @undo()
-  } else if roll <= 5 and move_count >= 0 and choices.size <= 12 {
-    // A hint takes too long here while there are more moves than that.
-    @hints += 1
-    @say("hint", @fresh("hint").1)
-  } else {
-    @choose(whim.choice(choices) else panic("there's a choice"))
-  }
 }
 
 test "hints and take-backs leave no trace in play" with scenarios {

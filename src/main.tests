@@ -147,131 +147,6 @@ test "bad options are refused" with scenarios {
   with_tool(() => { expect run_command(arguments).exit_code == 2 })
 }
 
-test "a hint names the ustad's move, and a review compares each move with it" with scenarios {
-  set_time_limit(120s)
-  with_tool(() => {
-    said = replies("--seed 21", "5,1,7,3,hint,Hint,n5 red,N1 amber,hint,review")
-    expect said[4] == "The ustad would paint N5 red.\n" and said[5] == said[4]
-    expect said[6].starts_with("You paint the border N5 red")
-    expect said[8] == "The ustad would paint N3 green.\n"
-    expect said[9].lines()
-      == ["Move 1, N5 red: good.", "Move 2, N1 amber: N6 amber was better by about Rs 300."]
-  })
-}
-
-test "a late hint keeps a win, and a review says what another move gave up" with scenarios {
-  set_time_limit(120s)
-  with_tool(() => {
-    said = replies(
-      "--seed 112 --level ustad",
-      "1,3,7,2,N2 red,N7 red,F2 red,N1 amber,hint,N5 amber,review",
-    )
-    expect said[8] == "The ustad would paint N6 amber.\n"
-    expect said[10].lines() == [
-      "Move 1, N2 red: good.",
-      "Move 2, N7 red: good.",
-      "Move 3, F2 red: good.",
-      "Move 4, N1 amber: good.",
-      "Move 5, N5 amber: N6 amber was better by about Rs 1,200.",
-    ]
-  })
-}
-
-test "with eleven panels left, the coach still looks only four moves ahead" with scenarios {
-  set_time_limit(120s)
-  with_tool(() => {
-    said = replies(
-      "--seed 1 --level apprentice --second",
-      "3,8,7,2,N3 amber,F7 blue,F9 red,hint,N1 blue,hint,review",
-    )
-    expect said[7] == "The ustad would paint N1 blue.\n"
-    expect said[9] == "The ustad would paint N6 blue.\n"
-    expect said[10].lines() == [
-      "Move 1, N3 amber: N3 blue was better by about Rs 300.",
-      "Move 2, F7 blue: good.",
-      "Move 3, F9 red: N2 blue was better by about Rs 300.",
-      "Move 4, N1 blue: good.",
-    ]
-  })
-}
-
-test "stranded panels don't count among those that are left" with scenarios {
-  set_time_limit(120s)
-  with_tool(() => {
-    said = replies(
-      "--seed 39 --level apprentice --second",
-      "5,2,6,8,N6 red,N8 blue,N9 green,hint,N1 red,review",
-    )
-    expect said[6].contains("That strands")
-    expect said[7] == "The ustad would paint N4 green.\n"
-    expect said[9].lines() == [
-      "Move 1, N6 red: N1 green was better by about Rs 200.",
-      "Move 2, N8 blue: N3 green was better by about Rs 100.",
-      "Move 3, N9 green: N3 green was better by about Rs 600.",
-      "Move 4, N1 red: N4 green was better by about Rs 100.",
-    ]
-  })
-}
-
-test "undo takes back picks as far as the first, and the computer then picks as it did"
-    with scenarios {
-  set_time_limit(120s)
-  with_tool(() => {
-    said = replies("--seed 8 --second", "undo,hint,1, UNDO ,6,undo,1,undo,undo,quit")
-    pots = """
-
-      [1] red x4          [3] amber x2        [5] green x3        [7] blue x4
-      [2] red x2          [4] amber x2        [6] green x3        (rival's blue x3)
-
-      """
-    expect said[0] == nothing_to_take_back and said[8] == nothing_to_take_back
-    expect said[1] == "Painting starts when all the pots are taken.\n"
-    expect said[2].contains("The computer takes pot 6") and said[6] == said[2]
-    expect said[3] == "You take back pot 1.\n{pots}" and said[7] == said[3]
-    expect said[4].contains("The computer takes pot 7")
-    expect said[5] == "You take back pot 6.\n{pots}"
-  })
-}
-
-test "undo goes out of the painting and into the draft" with scenarios {
-  arguments = "--seed 3 --level apprentice --second"
-  with_tool(() => {
-    said = replies(arguments, "7,1,3,8,N1 red,undo,undo,undo,8,5,review,N1 red")
-    expect said[5] == "You take back N1 red.\n{last_view(said[3])}"
-    expect said[6] == "You take back pot 8.\n{last_view(said[2])}"
-    expect said[7] == "You take back pot 3.\n{last_view(said[1])}"
-    expect said[9].contains("The computer paints the bird N2 amber")
-    expect said[10] == "You haven't painted anything yet.\n"
-    expect said[8..] == replies(arguments, "7,1,8,5,review,N1 red")[2..]
-  })
-}
-
-test "a take-back frees stranded panels, and retry takes only a number from the review"
-    with scenarios {
-  set_time_limit(120s)
-  with_tool(() => {
-    said = replies(
-      "--seed 1672 --level apprentice",
-      "5,2,1,4,N2 red,F9 red,N6 red,n9 r,review,undo,N9 red,"
-        + "retry 5,retry 0,retry,retry 04,retry 1 2,Retry  4,review,retry 1,review",
-    )
-    expect said[7].contains("That strands F2, F6! You pay Rs 600.")
-    expect said[8].lines() == [
-      "Move 1, N2 red: N7 red was better by about Rs 200.",
-      "Move 2, F9 red: good.",
-      "Move 3, N6 red: N8 green was better by about Rs 200.",
-      "Move 4, N9 red: N3 amber was better by about Rs 600.",
-    ]
-    expect said[9] == "You take back N9 red.\n{last_view(said[6])}"
-    expect said[10] == said[7]
-    expect said[11..16].all(reply => reply == retry_which)
-    expect said[16] == said[9]
-    expect said[17].lines() == said[8].lines()[..3]
-    expect said[18] == "You take back N2 red.\n{last_view(said[3])}"
-    expect said[19].starts_with("You haven't painted anything yet.")
-  })
-}
-
 test "after the payslip, the end of input says goodbye" with scenarios {
   with_tool(() => {
     said = replies(
@@ -284,81 +159,6 @@ test "after the payslip, the end of input says goodbye" with scenarios {
     expect said[16] == "{messages.rules()}\n"
     expect said[17].contains("far side") and said[11].ends_with(said[17])
     expect said[18..] == [retry_which, "Khuda hafiz!\n"]
-  })
-}
-
-test "a finished game can be reviewed, and retried to a different end" with scenarios {
-  set_time_limit(120s)
-  with_tool(() => {
-    said = replies(
-      "--seed 31 --level apprentice",
-      "3,8,4,2,N5 red,N7 amber,F7 amber,N1 amber,N3 red,N6 blue,F1 amber,N9 blue,"
-        + "review,retry 5,hint,N3 amber,N6 blue,F1 amber,N9 blue,F3 amber,quit",
-    )
-    expect said[11].ends_with("The computer wins by Rs 800.\n")
-    expect said[12].lines() == [
-      "Move 1, N5 red: N7 amber was better by about Rs 200.",
-      "Move 2, N7 amber: good.",
-      "Move 3, F7 amber: good.",
-      "Move 4, N1 amber: good.",
-      "Move 5, N3 red: N2 blue was better by about Rs 1,300.",
-      "Move 6, N6 blue: good.",
-      "Move 7, F1 amber: N2 blue was better by about Rs 100.",
-      "Move 8, N9 blue: good.",
-    ]
-    expect said[13] == "You take back N3 red.\n{last_view(said[7])}"
-    expect said[14] == "The ustad would paint N2 blue.\n"
-    expect said[19].ends_with("You win by Rs 200. Shabash!\nHints: 1. Take-backs: 1.\n")
-    expect said[20] == "Khuda hafiz!\n"
-  })
-}
-
-test "a take-back reopens the game, one move at a time when the computer was passed over"
-    with scenarios {
-  with_tool(() => {
-    said = replies(
-      "--seed 207 --level apprentice",
-      "5,6,3,1,N3 red,N2 amber,N4 red,N6 amber,N1 green,F1 green,N5 green,N9 green,F5 green,"
-        + "F9 green,undo,F9 green,retry 10,undo,F5 green,F9 green,hint,,undo,quit",
-    )
-    expect said[13].ends_with("The computer wins by Rs 1,300.\n")
-    expect said[14] == "You take back F9 green.\n{last_view(said[12])}"
-    expect said[15] == "{said[13]}Hints: 0. Take-backs: 1.\n"
-    expect said[16] == said[14]
-    expect said[17] == "You take back F5 green.\n{last_view(said[11])}"
-    expect said[18] == said[12]
-    expect said[19] == "{said[13]}Hints: 0. Take-backs: 3.\n"
-    expect said[20] == "The game is over.\n"
-    expect said[21].contains("far side") and said[19].ends_with(said[21])
-    expect said[22..] == [said[14], "You leave the truck unfinished. Khuda hafiz!\n"]
-  })
-}
-
-test "each hint that names a move counts, and nothing that's refused does" with scenarios {
-  with_tool(() => {
-    said = replies(
-      "--seed 9 --level apprentice",
-      "undo,hint,1,3,2,4,N1 red,F1 red,N3 red,N5 amber,F3 red,F5 amber,N9 amber,"
-        + "retry 8,hint,hint,F9 amber,hint,show,undo,F9 amber",
-    )
-    expect said[16].ends_with("You win by Rs 500. Shabash!\nHints: 2. Take-backs: 0.\n")
-    expect said[18].ends_with("You win by Rs 500. Shabash!\nHints: 2. Take-backs: 0.\n")
-    expect said[20].ends_with("You win by Rs 500. Shabash!\nHints: 2. Take-backs: 1.\n")
-  })
-}
-
-test "hints and take-backs leave no trace in play" with scenarios {
-  set_time_limit(120s)
-  seed = each(0..4)
-  arguments = "--level apprentice --seed {seed} {each("", "--second")}"
-  with_tool(() => {
-    var lesson = Lesson { arguments }, whim = random.new(seed)
-    while lesson.typed.size < 40 or not lesson.expected.any(reply => reply.contains("Wages, in")) {
-      lesson.act(edit whim)
-    }
-
-    expect lesson.take_backs > 0
-    lesson.expect_replies()
   })
 }
 

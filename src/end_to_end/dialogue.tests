@@ -10,7 +10,7 @@ import ../main { with_tool }
 import ../messages
 import ../picture
 import ../truck { Truck }
-import ./transcript { end_prompt, move_prompt, pot_prompt }
+import ./transcript { end_prompt, move_prompt, only_choice, pot_prompt }
 
 // What a player types in a game, and all that the program should print.
 pub data Dialogue { typed: Text = "", printed: Text = "" }
@@ -95,11 +95,6 @@ pub table Rival | option: Str          | lookahead: Size | rehearsals: Size {
   ustad         | "--level ustad"      | 4               | 12
 }
 
-// The moves differ in nothing but the side of the truck.
-fn are_alike(moves: [Move]) -> Bool {
-  moves.all(move => typed_move(move)[1..] == typed_move(moves[0])[1..])
-}
-
 // A whole game, in which the player picks and paints at random.
 pub fn expected_game(seed: u32, rival: Rival, first: Painter, is_auto: Bool = false) -> Dialogue {
   var dialogue = Dialogue {}, rng = random.new(seed), whim = random.new(seed)
@@ -115,7 +110,8 @@ pub fn expected_game(seed: u32, rival: Rival, first: Painter, is_auto: Bool = fa
     }
 
     pot = choice else panic("a pot is left")
-    if painter is :player and is_auto and picks.free_pots() == [pot] {
+    only = only_choice(picks.free_pots().map(free => "{free + 1}"))
+    if painter is :player and is_auto and only is not none {
       dialogue.print("You have no choice.")
     } else if painter is :player {
       dialogue.pick(layout, picks, pot)
@@ -140,9 +136,11 @@ pub fn expected_game(seed: u32, rival: Rival, first: Painter, is_auto: Bool = fa
     }
 
     var move = choice else panic("a move is left")
-    if painter is :player and is_auto and are_alike(duel.legal_moves()) {
+    only = only_choice(duel.legal_moves().map(legal => typed_move(legal)))
+    if painter is :player and is_auto and only is some(line) {
       dialogue.print("You have no choice.")
-      move = duel.legal_moves().first_where(other => typed_move(other).starts_with("N")) else move
+      move = duel.legal_moves().first_where(legal => typed_move(legal) == line)
+        else panic("it's one of them")
     } else if painter is :player {
       dialogue.paint(duel, move)
     }

@@ -65,7 +65,8 @@ pub fn choices_in(listing: Str) -> List<Text> {
   choices
 }
 
-// The last pot, an only move, or the near one of a pair in one color.
+// What --auto should play, given the lines that could be typed: the last pot, an only move, or the
+// near one of a pair in one color. It goes by their text, so as to share no code with the program.
 pub fn only_choice(choices: [Text]) -> Text? {
   match choices {
     [only] => only

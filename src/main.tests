@@ -39,6 +39,18 @@ test "it answers each line as it's typed" with scenarios {
   })
 }
 
+test "lines may end with CR LF, and the last needs no ending" with scenarios {
+  arguments = "--seed 1069 --level apprentice"
+  lines =
+    "3,1,2,6,N1 red,F1 red,N2 amber,N3 red,N5 amber,N6 green,N7 green,N9 amber,F3 red,F9 amber"
+  with_tool(() => {
+    run = run_command(arguments, input: lines.replace(",", "\r\n"))
+    expect run.exit_code == 0
+      and run.stdout.contains("1,500     1,800\nThe computer wins by Rs 300.")
+    expect run == run_command(arguments, input: lines.replace(",", "\n") + "\n")
+  })
+}
+
 test "only a terminal gets color, unless NO_COLOR is set" with scenarios {
   has_terminal = each(false, true)
   setting = each("", "NO_COLOR=1")
@@ -55,4 +67,11 @@ test "only a terminal gets color, unless NO_COLOR is set" with scenarios {
 test "bad options are refused" with scenarios {
   arguments = each("--seed -1", "--seed 4294967296", "--level wizard", "extra")
   with_tool(() => { expect run_command(arguments).exit_code == 2 })
+}
+
+test "a seed that's too large is blamed on its option, and no game starts" with scenarios {
+  with_tool(() => {
+    run = run_command("--seed 4294967296", input: "1\n")
+    expect run.exit_code == 2 and run.stdout == "" and run.stderr.contains("--seed")
+  })
 }

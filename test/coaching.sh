@@ -22,6 +22,18 @@ for level in apprentice journeyman ustad; do
   grep -qx 'Hints: 1. Take-backs: 5.' coached
 done
 
+# On the last truck, following every hint beats the ustad, and a review calls each move good.
+printf '%s\n' 'N5 amber' 'N1 amber' 'N4 red' 'N6 blue' 'F1 amber' 'N8 red' 'F5 amber' 'F2 blue' \
+  'F7 red' > advice
+{ printf '%s\n' 2 7 3 4; awk '{ print "hint"; print }' advice; printf 'review\nquit\n'; } |
+  "$PROGRAM" --seed 4294967295 --level ustad --second > followed
+{
+  awk '{ print "The ustad would paint " $0 "." }' advice
+  printf 'You win by Rs 100. Shabash!\nHints: 9. Take-backs: 0.\n'
+  awk '{ print "Move " NR ", " $0 ": good." }' advice
+} > expected
+grep -E '^(The ustad|You win|Hints:|Move) ' followed | diff expected -
+
 # Reviewing a whole game takes about a second. Ten of them get a minute, for a slow machine's sake.
 { cat moves; seq 1 10 | sed 's/.*/review/'; } > reviews
 timeout 60 "$PROGRAM" --level apprentice --seed 0 < reviews > out || { echo "slow reviews"; exit 1; }

@@ -3,6 +3,7 @@ import random
 import server/scenarios { run_command }
 import ../draft { Painter }
 import ../main { with_tool }
+import ../messages
 import ./dialogue { expect_game }
 import ./lesson { Lesson, pick_count }
 import ./transcript { choices_in, last_view, nothing_to_take_back, replies, retry_which }
@@ -133,6 +134,26 @@ test "undo goes back past the turns that were played for me, as far as my first 
   })
 }
 
+test "undo goes past the last pot into the draft, and the new last pot is taken for me"
+    with scenarios {
+  set_time_limit(120s)
+  with_tool(() => {
+    said = replies(
+      "--seed 3 --level apprentice --second --auto",
+      "1,3,5,hint,N1 amber,retry 1,undo,8,review,"
+        + "F2 red,N5 blue,N1 green,F4 amber,F7 green,N3 amber,N6 blue",
+    )
+    expect said[2].contains("You have no choice.\nYou take pot 8: 2 coats of blue.\n")
+    expect said[3] == "The ustad would paint F2 red.\n"
+    expect said[5] == "You take back N1 amber.\n{last_view(said[2])}"
+    expect said[6] == "You take back pot 5.\n{last_view(said[1])}"
+    expect said[7].contains("You have no choice.\nYou take pot 5: 2 coats of green.\n")
+    expect said[8] == "You haven't painted anything yet.\n"
+    expect said[15].contains("You have no choice.\nYou paint the border N8 red,")
+    expect said[15].ends_with("You win by Rs 600. Shabash!\nHints: 1. Take-backs: 2.\n")
+  })
+}
+
 test "retry counts the moves that were made for me, and stops on one to ask" with scenarios {
   with_tool(() => {
     typed = replies(truck_49, "1,2,7,6,{truck_49_moves},N3 red")
@@ -166,6 +187,24 @@ test "a retried turn with no choice waits for a move, which then counts as typed
     ]
     expect said[16] == "You take back F3 red.\n{said[14]}"
     expect said[17] == "You take back F8 green.\n{last_view(said[9])}"
+  })
+}
+
+test "retried moves with no choice are undone one at a time, once they're typed" with scenarios {
+  set_time_limit(120s)
+  with_tool(() => {
+    said = replies(
+      "{truck_49} --auto",
+      "1,2,7,{truck_49_moves},retry 9,review,help,retry 9,N3 red,retry 10,F3 red,undo,undo,quit",
+    )
+    expect said[11].starts_with("You take back N3 red.\n")
+    expect said[12].ends_with("Move 8, F8 green: good.\n")
+    expect said[13..15] == ["{messages.rules()}\n", retry_which]
+    expect said[15].contains("You have no choice.\nYou paint the border F3 red,")
+    expect said[15].ends_with("You split a pot of chai.\nHints: 0. Take-backs: 1.\n")
+    expect said[16].starts_with("You take back F3 red.\n")
+    expect said[17].ends_with("You split a pot of chai.\nHints: 0. Take-backs: 2.\n")
+    expect said[18..] == [said[16], said[11], "You leave the truck unfinished. Khuda hafiz!\n"]
   })
 }
 

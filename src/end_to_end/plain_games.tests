@@ -97,6 +97,52 @@ test "mistakes and questions cost no turn" with scenarios {
   })
 }
 
+test "in the draft, each mistake gets its reason and each question its answer" with scenarios {
+  with_tool(() => {
+    said = replies("--seed 55 --level apprentice", "?,1,1,9,N1 red,moves,,retry,quit")
+    pots = """
+      (your red x4)       [3] amber x2        (rival's green x4)  [7] blue x3
+      [2] red x2          [4] amber x2        [6] green x3        [8] blue x3
+
+      """
+    expect said[..6] == [
+      "{messages.rules()}\n",
+      "You take pot 1: 4 coats of red.\nThe computer takes pot 5: 4 coats of green.\n\n{pots}",
+      "Pot 1 is taken.\n",
+      "That isn't a pot's number. Type help for the rules.\n",
+      "Painting starts when all the pots are taken.\n",
+      pots,
+    ]
+    expect said[6].contains("far side") and said[6].ends_with(pots)
+    expect said[7..] == [retry_which, "You leave the truck unfinished. Khuda hafiz!\n"]
+  })
+}
+
+test "in the painting, each refused move gets its reason" with scenarios {
+  with_tool(() => {
+    said = replies(
+      "--seed 55 --level apprentice",
+      "1,3,7,2,3,N1 pink,?,N1 green,N1 red,N1 red,N2 red,N3 red,N2 amber,N9 red,N4 blue,N5 red,"
+        + "F1 red,F9 red,N7 amber,?,quit",
+    )
+    expect said[4] == "That isn't a move. One looks like N3 red.\n" and said[5] == said[4]
+    expect said[6] == "{messages.rules()}\n"
+    expect said[7] == "You have no green paint.\n"
+    expect said[8].lines()[..2] == [
+      "You paint the border N1 red, reserving F1: Rs 100.",
+      "The computer paints the bird F3 green, reserving N3: Rs 300.",
+    ]
+    expect said[9..12] == [
+      "N1 is already painted.\n",
+      "N2 touches N1, which has claimed red.\n",
+      "N3 is reserved for green, to match its mirror.\n",
+    ]
+    expect said[15] == "N5 is stranded. No color can go there.\n"
+    expect said[18].ends_with("300     2,400\nThe computer wins by Rs 2,100.\n")
+    expect said[19..] == [said[6], "Khuda hafiz!\n"]
+  })
+}
+
 test "neither painter is said to reserve a mirror that they strand" with scenarios {
   with_tool(() => {
     alone = replies(

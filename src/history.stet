@@ -1,37 +1,26 @@
-// The player's picks and moves that still stand, each with all that's needed to go back to it, and
-// how much coaching they've had.
+// The player's turns that still stand, each with all that's needed to go back to it, and how much
+// coaching they've had.
 import random
 import ./draft { Draft, PotIndex }
 import ./game { Game, Move }
 
-pub type Stage = drafting(Draft) | painting(Game)
+// A pick or a move, with the pots or the game as they stood just before it.
+pub type Action = pick(Draft, PotIndex) | paint(Game, Move)
 
-// All that the rest of a game depends on. It includes the computer's random numbers, so that play
-// goes on from here in the same way every time.
-pub data Position { stage: Stage, rng: random.Rng }
-
-// A turn of the player's: how things stood when it began, and what they chose. `is_auto` says that
-// they had no choice, and the program played it for them.
-pub type Turn = pick(PickTurn) | paint(PaintTurn)
-pub data PickTurn { draft: Draft, rng: random.Rng, pot: PotIndex, is_auto: Bool = false }
-pub data PaintTurn { game: Game, rng: random.Rng, move: Move, is_auto: Bool = false }
-
-pub fn Turn.start(self) -> Position {
-  match self {
-    :pick(turn) => Position { stage: :drafting(turn.draft), rng: turn.rng }
-    :paint(turn) => Position { stage: :painting(turn.game), rng: turn.rng }
-  }
+pub data Turn {
+  action: Action,
+  rng: random.Rng,  // the computer's random numbers, so that play goes on from here in the same way
+  is_typed: Bool,   // false if --auto played the turn
 }
 
 pub type History {
-  pub readonly picks: List<PickTurn>,
-  pub readonly moves: List<PaintTurn>,
+  pub readonly turns: List<Turn>,  // the oldest first
   pub readonly hints: Size,
   pub readonly take_backs: Size,
 }
   claim every method { @hints >= old @hints and @take_backs >= old @take_backs }
 
-pub fn History.new() -> History { History { picks: [], moves: [], hints: 0, take_backs: 0 } }
+pub fn History.new() -> History { History { turns: [], hints: 0, take_backs: 0 } }
 
 pub fn History.count_hint(edit self) {
   claim self == History { ..old self, hints: old @hints + 1 }
@@ -40,68 +29,60 @@ pub fn History.count_hint(edit self) {
 }
 
 pub fn History.record(edit self, take turn: Turn) {
-  claim @picks == if turn is :pick(pick) { old @picks + [pick] } else { old @picks }
-  claim @moves == if turn is :paint(move) { old @moves + [move] } else { old @moves }
+  claim @turns == old @turns + [turn]
   claim @hints == old @hints and @take_backs == old @take_backs
 
-  match take turn {
-    :pick(pick) => @picks.push(pick)
-    :paint(move) => @moves.push(move)
-  }
+  @turns.push(turn)
 }
 
 // Takes back the last turn that the player typed, and those played for them since. Returns the
 // typed turn, or none if there isn't one.
 pub fn History.undo(edit self) -> Turn? {
-  // The turn is just as it was recorded, and the earlier ones stay as they are.
+  claim is_take_back(old self, result, self)
   claim match result {
-    some(:paint(move)) => @moves.size < (old @moves).size
-      and (old @moves)[..@moves.size + 1] == @moves + [move]
-      and @picks == old @picks
-    some(:pick(pick)) => @picks.size < (old @picks).size
-      and (old @picks)[..@picks.size + 1] == @picks + [pick]
-      and @moves.is_empty()
-    none => self == old self
+    some(turn) => turn.is_typed and (old @turns)[@turns.size + 1..].all(later => not later.is_typed)
+    none => (old @turns).all(turn => not turn.is_typed)
   }
 
-  // It was typed, and no later one was.
-  claim match result {
-    some(:paint(move)) =>
-      not move.is_auto and (old @moves)[@moves.size + 1..].all(turn => turn.is_auto)
-    some(:pick(pick)) => not pick.is_auto
-      and (old @picks)[@picks.size + 1..].all(turn => turn.is_auto)
-      and (old @moves).all(turn => turn.is_auto)
-    none => (old @picks).all(turn => turn.is_auto) and (old @moves).all(turn => turn.is_auto)
-  }
-
-  claim @hints == old @hints
-  claim @take_backs == old @take_backs + if result is none { 0 } else { 1 }
-
-  if @moves.find_last_where(turn => not turn.is_auto) is some(last) { return @retry(last + 1) }
-  index = try @picks.find_last_where(turn => not turn.is_auto)
-  pick = @picks[index]
-  @picks.truncate(index)
-  @moves.clear()
-  @take_backs += 1
-  :pick(pick)
+  @take_back(try @turns.find_last_where(turn => turn.is_typed))
 }
 
 // Takes back a move, counting from 1, and all the later ones. Returns that move's turn, or none if
 // there's no such move.
 pub fn History.retry(edit self, number: Int) -> Turn? {
-  claim if 1 <= number <= (old @moves).size {
-    result == Turn.paint((old @moves)[number - 1])
-      and @moves == (old @moves)[..number - 1]
-      and @take_backs == old @take_backs + 1
-  } else {
-    result is none and self == old self
+  claim is_take_back(old self, result, self)
+  claim match result {
+    some(turn) => turn.action is :paint(_, _) and move_count(@turns) == number - 1
+    none => not (1 <= number <= move_count(old @turns))
   }
 
-  claim @picks == old @picks and @hints == old @hints
+  var moves_seen = 0
+  for index in 0..@turns.size {
+    if @turns[index].action is :paint(_, _) {
+      moves_seen += 1
+      if moves_seen == number { return @take_back(index) }
+    }
+  }
 
-  if not (1 <= number <= @moves.size) { return none }
-  move = @moves[number - 1]
-  @moves.truncate(number - 1)
-  @take_backs += 1
-  :paint(move)
+  none
 }
+
+fn History.take_back(edit self, index: Size) -> Turn {
+  turn = @turns[index]
+  @turns.truncate(index)
+  @take_backs += 1
+  turn
+}
+
+// The turn is just as it was recorded, it's gone along with the later ones, and the earlier ones
+// stay. That counts as one take-back. If there's no turn, nothing has changed.
+spec fn is_take_back(before: History, taken: Turn?, after: History) -> Bool {
+  turn = taken else return after == before
+  kept = after.turns.size
+  kept < before.turns.size
+    and before.turns[..kept + 1] == after.turns + [turn]
+    and after.take_backs == before.take_backs + 1
+    and after.hints == before.hints
+}
+
+spec fn move_count(turns: [Turn]) -> Int { turns.count(turn => turn.action is :paint(_, _)) }

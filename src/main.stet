@@ -8,7 +8,7 @@ import ./commands { Command }
 import ./computer { Level }
 import ./draft { Draft, Painter, PotIndex }
 import ./game { Game, Move }
-import ./history { History, PaintTurn, PickTurn, Position, Turn }
+import ./history { History, Turn }
 import ./messages
 import ./picture
 import ./truck { Truck }
@@ -27,7 +27,7 @@ Options is cli.Cli { seed as "--seed N", level as "--level" }
 type WalkedOut {}
 
 // The player took a turn back, so play has to start again from where that turn began.
-type WentBack { to: Position }
+type WentBack { to: Turn }
 
 unique type Session {
   input: io.Reader,
@@ -53,10 +53,14 @@ fn Session.show_truck(self, layout: Truck, surfaces: game.Surfaces) {
 }
 
 fn Session.review(self) {
-  if @history.moves.is_empty() { Console.print("You haven't painted anything yet.") }
-  for index, turn in @history.moves {
-    Console.print(messages.move_reviewed(index + 1, turn.move, coach.review(turn.game, turn.move)))
+  var number = 0
+  for turn in @history.turns {
+    :paint(game, move) = turn.action else continue
+    number += 1
+    Console.print(messages.move_reviewed(number, move, coach.review(game, move)))
   }
+
+  if number == 0 { Console.print("You haven't painted anything yet.") }
 }
 
 fn Session.undo(edit self) {
@@ -71,8 +75,8 @@ fn Session.retry(edit self, typed: Int?) {
 
 fn Session.go_back(edit self, turn: Turn) {
   @must_ask = true
-  Console.print(messages.taken_back(turn))
-  fail WentBack { to: turn.start() }
+  Console.print(messages.taken_back(turn.action))
+  fail WentBack { to: turn }
 }
 
 // Whether a turn with no choice would now be played for the player.
@@ -107,14 +111,14 @@ fn Session.player_pot(edit self, layout: Truck, picks: Draft) -> PotIndex {
 
   claim @rng == old @rng
   claim if succeeds {
-    @history.picks
-        == old @history.picks + [PickTurn { draft: picks, rng: @rng, pot: result, is_auto }]
-      and @history.moves == old @history.moves
+    @history.turns
+      == old @history.turns
+        + [Turn { action: :pick(picks, result), rng: @rng, is_typed: not is_auto }]
   }
 
   if @may_skip_asking() and picks.forced_pot() is some(pot) {
     Console.print(messages.no_choice)
-    @history.record(:pick(PickTurn { draft: picks, rng: @rng, pot, is_auto: true }))
+    @history.record(Turn { action: :pick(picks, pot), rng: @rng, is_typed: false })
     return pot
   }
 
@@ -125,15 +129,15 @@ fn Session.ask_for_pot(edit self, layout: Truck, picks: Draft) -> PotIndex {
   // Whatever is asked, the computer's random numbers are left alone, and only the pick is recorded.
   claim @rng == old @rng
   claim if succeeds {
-    @history.picks == old @history.picks + [PickTurn { draft: picks, rng: @rng, pot: result }]
-      and @history.moves == old @history.moves
+    @history.turns
+      == old @history.turns + [Turn { action: :pick(picks, result), rng: @rng, is_typed: true }]
   }
 
   Console.print("\n{messages.pots(picks)}")
   loop {
     match @ask("Pick a pot by its number. Each coat paints one panel.") {
       some(:pick(pot)) if picks.owners[pot] is none => {
-        @history.record(:pick(PickTurn { draft: picks, rng: @rng, pot }))
+        @history.record(Turn { action: :pick(picks, pot), rng: @rng, is_typed: true })
         return pot
       }
       some(:pick(pot)) => Console.print("Pot {pot + 1} is taken.")
@@ -200,13 +204,14 @@ fn Session.player_move(edit self, game: Game) -> Move {
 
   claim @rng == old @rng
   claim if succeeds {
-    @history.moves == old @history.moves + [PaintTurn { game, rng: @rng, move: result, is_auto }]
-      and @history.picks == old @history.picks
+    @history.turns
+      == old @history.turns
+        + [Turn { action: :paint(game, result), rng: @rng, is_typed: not is_auto }]
   }
 
   if @may_skip_asking() and game.forced_move() is some(move) {
     Console.print(messages.no_choice)
-    @history.record(:paint(PaintTurn { game, rng: @rng, move, is_auto: true }))
+    @history.record(Turn { action: :paint(game, move), rng: @rng, is_typed: false })
     return move
   }
 
@@ -217,8 +222,8 @@ fn Session.ask_for_move(edit self, game: Game) -> Move {
   // Whatever is asked, the computer's random numbers are left alone, and only the move is recorded.
   claim @rng == old @rng
   claim if succeeds {
-    @history.moves == old @history.moves + [PaintTurn { game, rng: @rng, move: result }]
-      and @history.picks == old @history.picks
+    @history.turns
+      == old @history.turns + [Turn { action: :paint(game, result), rng: @rng, is_typed: true }]
   }
 
   @show_game(game)
@@ -226,7 +231,7 @@ fn Session.ask_for_move(edit self, game: Game) -> Move {
     match @ask("Your move? Type a panel and a color, or moves, help or quit.") {
       some(:paint(move)) => {
         reason = game.refusal(move) else {
-          @history.record(:paint(PaintTurn { game, rng: @rng, move }))
+          @history.record(Turn { action: :paint(game, move), rng: @rng, is_typed: true })
           return move
         }
 
@@ -273,19 +278,25 @@ fn Session.run_game_over(edit self, game: Game) {
   Console.print("Khuda hafiz!")
 }
 
-fn Session.play_from(edit self, layout: Truck, position: Position) {
-  @rng = position.rng
-  var duel = match position.stage {
-    :drafting(start) => {
-      var picks = copy start
-      @run_draft(layout, edit picks)
-      Game.after_draft(layout, picks)
-    }
-    :painting(game) => game
-  }
+fn Session.play_from_draft(edit self, layout: Truck, start: Draft) {
+  var picks = copy start
+  @run_draft(layout, edit picks)
+  @play_from_painting(Game.after_draft(layout, picks))
+}
 
-  @run_painting(edit duel)
-  @run_game_over(duel)
+fn Session.play_from_painting(edit self, start: Game) {
+  var game = copy start
+  @run_painting(edit game)
+  @run_game_over(game)
+}
+
+// Plays on from the start of a turn that was taken back.
+fn Session.play_again(edit self, layout: Truck, turn: Turn) {
+  @rng = turn.rng
+  match turn.action {
+    :pick(picks, _) => @play_from_draft(layout, picks)
+    :paint(game, _) => @play_from_painting(game)
+  }
 }
 
 fn play(options: Options) {
@@ -308,14 +319,18 @@ fn play(options: Options) {
   Console.print(messages.rules())
   session.show_truck(layout, game.unpainted)
 
-  var position = Position { stage: :drafting(picks), rng }
+  var taken_back: Turn? = none
   loop {
-    session.play_from(layout, position) catch WentBack(back) {
-      position = back.to
-      continue
-    }
+    {
+      match taken_back {
+        none => session.play_from_draft(layout, picks)
+        some(turn) => session.play_again(layout, turn)
+      }
 
-    return
+      return
+    } catch WentBack(back) {
+      taken_back = back.to
+    }
   }
 }
 

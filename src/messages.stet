@@ -2,7 +2,7 @@
 import ./coach { Remark }
 import ./draft { Color, Draft, Painter, PotIndex }
 import ./game { Game, Job, Move, Receipt, Refusal, penalty }
-import ./history { Turn }
+import ./history { Action }
 import ./truck { Motif, panel_count, panel_name }
 
 pub const no_choice = "You have no choice."
@@ -141,10 +141,10 @@ pub fn move_reviewed(number: Int, move: Move, remark: Remark) -> Text {
   "Move {number}, {move_name(move)}: {opinion}."
 }
 
-pub fn taken_back(turn: Turn) -> Text {
-  match turn {
-    :pick(pick) => "You take back pot {pick.pot + 1}."
-    :paint(paint) => "You take back {move_name(paint.move)}."
+pub fn taken_back(action: Action) -> Text {
+  match action {
+    :pick(_, pot) => "You take back pot {pot + 1}."
+    :paint(_, move) => "You take back {move_name(move)}."
   }
 }
 

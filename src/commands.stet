@@ -3,17 +3,14 @@ import ./draft { Color, PotIndex }
 import ./game { Move }
 import ./truck { DesignIndex, Panel, Side }
 
-pub type Command =
-  | pick(PotIndex)
-  | paint(Move)
-  | moves
-  | hint
+pub type Command = pick(PotIndex) | paint(Move) | moves | hint | show | quit | anytime(Anytime)
+
+// The commands that do the same thing at every prompt.
+pub type Anytime =
   | undo
   | review
   | retry(number: Int?)  // none unless it's followed by just one number
-  | show
   | help
-  | quit
 
 // Returns none if the line isn't a command. Case and extra spaces don't matter.
 pub fn parse(line: [u8]) -> Command? {
@@ -22,11 +19,11 @@ pub fn parse(line: [u8]) -> Command? {
     [] | ["show"] => :show
     ["moves"] => :moves
     ["hint"] => :hint
-    ["undo"] => :undo
-    ["review"] => :review
-    ["retry", word] => :retry(move_number(word))
-    ["retry", ..] => :retry(none)
-    ["help"] | ["?"] => :help
+    ["undo"] => :anytime(:undo)
+    ["review"] => :anytime(:review)
+    ["retry", word] => :anytime(:retry(move_number(word)))
+    ["retry", ..] => :anytime(:retry(none))
+    ["help"] | ["?"] => :anytime(:help)
     ["quit"] => :quit
     [number] => :pick(try PotIndex.of(try position(number)))
     [panel, color] => :paint(Move { panel: try parse_panel(panel), color: try parse_color(color) })

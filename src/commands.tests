@@ -10,18 +10,18 @@ expect parse("8") == Command.pick(7)
 expect parse("  ") == Command.show
 expect parse("Moves") == Command.moves
 expect parse(" Hint ") == Command.hint
-expect parse(" UNDO ") == Command.undo
-expect parse("Review") == Command.review
-expect parse("?") == Command.help
+expect parse(" UNDO ") == Command.anytime(:undo)
+expect parse("Review") == Command.anytime(:review)
+expect parse("?") == Command.anytime(:help)
 expect parse("QUIT") == Command.quit
 
-expect parse("Retry  4") == Command.retry(4)
-expect parse("retry 10") == Command.retry(10)
+expect parse("Retry  4") == Command.anytime(:retry(4))
+expect parse("retry 10") == Command.anytime(:retry(10))
 
 test "retry has no number unless there's just one, written as a review writes it" {
   rest = each("", "0", "04", "+4", "-4", "4,", "4.0", "1 2", "red", "99999999999999999999")
-  expect parse("retry {rest}") == Command.retry(none)
-  expect parse(concat(["retry ", [255]])) == Command.retry(none)
+  expect parse("retry {rest}") == Command.anytime(:retry(none))
+  expect parse(concat(["retry ", [255]])) == Command.anytime(:retry(none))
 }
 
 test "near misses aren't commands" {

@@ -4,7 +4,7 @@ import io
 import random
 import terminal
 import ./coach
-import ./commands { Command }
+import ./commands { Anytime, Command }
 import ./computer { Level }
 import ./draft { Draft, Painter, PotIndex }
 import ./game { Game, Move }
@@ -26,7 +26,7 @@ Options is cli.Cli { seed as "--seed N", level as "--level" }
 // The player quit before the game was over.
 type WalkedOut {}
 
-// The player took a turn back, so play has to start again from where that turn began.
+// The player took a turn back. `play` catches this, and starts again from where that turn began.
 type WentBack { to: Turn }
 
 unique type Session {
@@ -63,20 +63,21 @@ fn Session.review(self) {
   if number == 0 { Console.print("You haven't painted anything yet.") }
 }
 
-fn Session.undo(edit self) {
-  if @history.undo() is some(turn) { @go_back(turn) }
-  Console.print("There's nothing to take back.")
-}
-
-fn Session.retry(edit self, typed: Int?) {
-  if typed is some(number) and @history.retry(number) is some(turn) { @go_back(turn) }
-  Console.print("Retry which move? Type review to see their numbers.")
-}
-
-fn Session.go_back(edit self, turn: Turn) {
-  @must_ask = true
-  Console.print(messages.taken_back(turn.action))
-  fail WentBack { to: turn }
+// A take-back doesn't return. It fails with WentBack, to leave the turn that's being played.
+fn Session.obey(edit self, command: Anytime) {
+  match command {
+    :help => Console.print(messages.rules())
+    :review => @review()
+    :undo => match @history.undo() {
+      some(turn) => fail WentBack { to: turn }
+      none => Console.print("There's nothing to take back.")
+    }
+    :retry(typed) => if typed is some(number) and @history.retry(number) is some(turn) {
+      fail WentBack { to: turn }
+    } else {
+      Console.print("Retry which move? Type review to see their numbers.")
+    }
+  }
 }
 
 // Whether a turn with no choice would now be played for the player.
@@ -147,10 +148,7 @@ fn Session.ask_for_pot(edit self, layout: Truck, picks: Draft) -> PotIndex {
         @show_truck(layout, game.unpainted)
         Console.print(messages.pots(picks))
       }
-      some(:undo) => @undo()
-      some(:review) => @review()
-      some(:retry(number)) => @retry(number)
-      some(:help) => Console.print(messages.rules())
+      some(:anytime(command)) => @obey(command)
       some(:quit) => fail WalkedOut {}
       none => Console.print("That isn't a pot's number. Type help for the rules.")
     }
@@ -243,10 +241,7 @@ fn Session.ask_for_move(edit self, game: Game) -> Move {
         Console.print(messages.hint(coach.hint(game)))
       }
       some(:show) => @show_game(game)
-      some(:undo) => @undo()
-      some(:review) => @review()
-      some(:retry(number)) => @retry(number)
-      some(:help) => Console.print(messages.rules())
+      some(:anytime(command)) => @obey(command)
       some(:quit) => fail WalkedOut {}
       some(:pick(_)) | none => Console.print("That isn't a move. One looks like N3 red.")
     }
@@ -266,10 +261,7 @@ fn Session.run_game_over(edit self, game: Game) {
   loop {
     match @ask("Game over. Type review, undo, retry and a number, or quit.") {
       some(:show) => @show_payslip(game)
-      some(:undo) => @undo()
-      some(:review) => @review()
-      some(:retry(number)) => @retry(number)
-      some(:help) => Console.print(messages.rules())
+      some(:anytime(command)) => @obey(command)
       some(:quit) => break
       some(:pick(_) | :paint(_) | :moves | :hint) | none => Console.print("The game is over.")
     }
@@ -292,6 +284,8 @@ fn Session.play_from_painting(edit self, start: Game) {
 
 // Plays on from the start of a turn that was taken back.
 fn Session.play_again(edit self, layout: Truck, turn: Turn) {
+  Console.print(messages.taken_back(turn.action))
+  @must_ask = true
   @rng = turn.rng
   match turn.action {
     :pick(picks, _) => @play_from_draft(layout, picks)

@@ -34,7 +34,7 @@ unique type Session {
   rng: random.Rng,
   level: Level,
   in_color: Bool,
-  is_auto: Bool,
+  has_auto_option: Bool,
   must_ask: Bool,  // a turn was taken back, and the player hasn't been asked since
   history: History,
 }
@@ -81,7 +81,7 @@ fn Session.obey(edit self, command: Anytime) {
 }
 
 // Whether a turn with no choice would now be played for the player.
-fn Session.may_skip_asking(self) -> Bool { @is_auto and not @must_ask }
+fn Session.may_skip_asking(self) -> Bool { @has_auto_option and not @must_ask }
 
 fn Session.run_draft(edit self, layout: Truck, edit picks: Draft) {
   while picks.turn() is some(painter) {
@@ -99,48 +99,36 @@ fn Session.run_draft(edit self, layout: Truck, edit picks: Draft) {
 fn Session.player_pot(edit self, layout: Truck, picks: Draft) -> PotIndex {
   // With --auto the last pot is taken without asking, except straight after a take-back. On any
   // other turn, the player chooses.
-  spec is_auto = (old @is_auto)
+  spec is_forced = (old @has_auto_option)
     and not (old @must_ask)
     and any pot: PotIndex { picks.is_last_pot(pot) }
-  claim if is_auto {
+  claim if is_forced {
     succeeds and picks.is_last_pot(result) and Session.ask never called
   }
 
-  claim if succeeds and not is_auto {
+  claim if succeeds and not is_forced {
     any Session.ask_for_pot(_, _, _) returned pot { pot == result }
   }
 
-  claim @rng == old @rng
-  claim if succeeds {
-    @history.turns
-      == old @history.turns
-        + [Turn { action: :pick(picks, result), rng: @rng, is_typed: not is_auto }]
-  }
-
-  if @may_skip_asking() and picks.forced_pot() is some(pot) {
-    Console.print(messages.no_choice)
-    @history.record(Turn { action: :pick(picks, pot), rng: @rng, is_typed: false })
-    return pot
-  }
-
-  @ask_for_pot(layout, picks)
-}
-
-fn Session.ask_for_pot(edit self, layout: Truck, picks: Draft) -> PotIndex {
   // Whatever is asked, the computer's random numbers are left alone, and only the pick is recorded.
   claim @rng == old @rng
   claim if succeeds {
-    @history.turns
-      == old @history.turns + [Turn { action: :pick(picks, result), rng: @rng, is_typed: true }]
+    turn = Turn { action: :pick(picks, result), rng: @rng, is_typed: not is_forced }
+    @history.turns == old @history.turns + [turn]
   }
 
+  forced = if @may_skip_asking() { picks.forced_pot() } else { none }
+  if forced is not none { Console.print(messages.no_choice) }
+  pot = forced else @ask_for_pot(layout, picks)
+  @history.record(Turn { action: :pick(picks, pot), rng: @rng, is_typed: forced is none })
+  pot
+}
+
+fn Session.ask_for_pot(edit self, layout: Truck, picks: Draft) -> PotIndex {
   Console.print("\n{messages.pots(picks)}")
   loop {
     match @ask("Pick a pot by its number. Each coat paints one panel.") {
-      some(:pick(pot)) if picks.owners[pot] is none => {
-        @history.record(Turn { action: :pick(picks, pot), rng: @rng, is_typed: true })
-        return pot
-      }
+      some(:pick(pot)) if picks.owners[pot] is none => return pot
       some(:pick(pot)) => Console.print("Pot {pot + 1} is taken.")
       some(:paint(_) | :hint) => Console.print("Painting starts when all the pots are taken.")
       some(:moves) => Console.print(messages.pots(picks))
@@ -190,50 +178,37 @@ fn Session.show_game(self, game: Game) {
 fn Session.player_move(edit self, game: Game) -> Move {
   // With --auto and no choice, a legal move is made without asking, except straight after a
   // take-back. Otherwise the player chooses.
-  spec is_auto =
-    (old @is_auto) and not (old @must_ask) and not game.has_choice() and not game.is_over()
-  claim if is_auto {
+  spec is_forced =
+    (old @has_auto_option) and not (old @must_ask) and not game.has_choice() and not game.is_over()
+  claim if is_forced {
     succeeds and result == game.forced_move() and Session.ask never called
   }
 
-  claim if succeeds and not is_auto {
+  claim if succeeds and not is_forced {
     any Session.ask_for_move(_, _) returned move { move == result }
   }
 
-  claim @rng == old @rng
-  claim if succeeds {
-    @history.turns
-      == old @history.turns
-        + [Turn { action: :paint(game, result), rng: @rng, is_typed: not is_auto }]
-  }
-
-  if @may_skip_asking() and game.forced_move() is some(move) {
-    Console.print(messages.no_choice)
-    @history.record(Turn { action: :paint(game, move), rng: @rng, is_typed: false })
-    return move
-  }
-
-  @ask_for_move(game)
-}
-
-fn Session.ask_for_move(edit self, game: Game) -> Move {
   // Whatever is asked, the computer's random numbers are left alone, and only the move is recorded.
   claim @rng == old @rng
   claim if succeeds {
-    @history.turns
-      == old @history.turns + [Turn { action: :paint(game, result), rng: @rng, is_typed: true }]
+    turn = Turn { action: :paint(game, result), rng: @rng, is_typed: not is_forced }
+    @history.turns == old @history.turns + [turn]
   }
 
+  forced = if @may_skip_asking() { game.forced_move() } else { none }
+  if forced is not none { Console.print(messages.no_choice) }
+  move = forced else @ask_for_move(game)
+  @history.record(Turn { action: :paint(game, move), rng: @rng, is_typed: forced is none })
+  move
+}
+
+fn Session.ask_for_move(edit self, game: Game) -> Move {
   @show_game(game)
   loop {
     match @ask("Your move? Type a panel and a color, or moves, help or quit.") {
-      some(:paint(move)) => {
-        reason = game.refusal(move) else {
-          @history.record(Turn { action: :paint(game, move), rng: @rng, is_typed: true })
-          return move
-        }
-
-        Console.print(messages.move_refused(move, reason))
+      some(:paint(move)) => match game.refusal(move) {
+        none => return move
+        some(reason) => Console.print(messages.move_refused(move, reason))
       }
       some(:moves) => Console.print(messages.legal_moves(game))
       some(:hint) => {
@@ -304,7 +279,7 @@ fn play(options: Options) {
     rng,
     level: options.level,
     in_color,
-    is_auto: options.auto,
+    has_auto_option: options.auto,
     must_ask: false,
     history: History(),
   }

@@ -17,7 +17,7 @@ test "--help lists --auto" with scenarios {
 }
 
 test "a whole game with --auto prints just what it should" with scenarios {
-  expect_game(u32(each(0..8)), :apprentice, each(Painter.all), is_auto: true)
+  expect_game(u32(each(0..8)), :apprentice, each(Painter.all), has_auto_option: true)
 }
 
 test "--auto takes the last pot" with scenarios {
@@ -222,7 +222,7 @@ test "with --auto, undoing each choice of a game leaves no trace in play" with s
   seed = each(0..4)
   arguments = "--level apprentice --seed {seed} {each("", "--second")}"
   with_tool(() => {
-    var lesson = Lesson { arguments, is_auto: true }, whim = random.new(seed)
+    var lesson = Lesson { arguments, has_auto_option: true }, whim = random.new(seed)
     for _ in 0..2 {
       lesson.finish_game(edit whim)
       while not lesson.standing.is_empty() { lesson.undo() }
@@ -238,7 +238,7 @@ test "with --auto, every take-back stops on its turn until a choice is typed" wi
   seed = each(0..8)
   arguments = "--level apprentice --seed {seed} {each("", "--second")}"
   with_tool(() => {
-    var lesson = Lesson { arguments, is_auto: true }, whim = random.new(seed)
+    var lesson = Lesson { arguments, has_auto_option: true }, whim = random.new(seed)
     for _ in 0..6 {
       // The turns with no choice come late in a game.
       lesson.finish_game(edit whim)

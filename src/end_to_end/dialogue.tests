@@ -96,7 +96,12 @@ pub table Rival | option: Str          | lookahead: Size | rehearsals: Size {
 }
 
 // A whole game, in which the player picks and paints at random.
-pub fn expected_game(seed: u32, rival: Rival, first: Painter, is_auto: Bool = false) -> Dialogue {
+pub fn expected_game(
+  seed: u32,
+  rival: Rival,
+  first: Painter,
+  has_auto_option: Bool = false,
+) -> Dialogue {
   var dialogue = Dialogue {}, rng = random.new(seed), whim = random.new(seed)
   layout = truck.generate(edit rng)
   dialogue.print("PANELS OF THE TRUCK - truck {seed}, against the {rival.name}\n")
@@ -111,7 +116,7 @@ pub fn expected_game(seed: u32, rival: Rival, first: Painter, is_auto: Bool = fa
 
     pot = choice else panic("a pot is left")
     only = only_choice(picks.free_pots().map(free => "{free + 1}"))
-    if painter is :player and is_auto and only is not none {
+    if painter is :player and has_auto_option and only is not none {
       dialogue.print("You have no choice.")
     } else if painter is :player {
       dialogue.pick(layout, picks, pot)
@@ -137,7 +142,7 @@ pub fn expected_game(seed: u32, rival: Rival, first: Painter, is_auto: Bool = fa
 
     var move = choice else panic("a move is left")
     only = only_choice(duel.legal_moves().map(legal => typed_move(legal)))
-    if painter is :player and is_auto and only is some(line) {
+    if painter is :player and has_auto_option and only is some(line) {
       dialogue.print("You have no choice.")
       move = duel.legal_moves().first_where(legal => typed_move(legal) == line)
         else panic("it's one of them")
@@ -154,10 +159,10 @@ pub fn expected_game(seed: u32, rival: Rival, first: Painter, is_auto: Bool = fa
   dialogue
 }
 
-pub fn expect_game(seed: u32, rival: Rival, first: Painter, is_auto: Bool = false) {
-  dialogue = expected_game(seed, rival, first, is_auto)
+pub fn expect_game(seed: u32, rival: Rival, first: Painter, has_auto_option: Bool = false) {
+  dialogue = expected_game(seed, rival, first, has_auto_option)
   seat = if first is :computer { "--second" } else { "" }
-  auto = if is_auto { "--auto" } else { "" }
+  auto = if has_auto_option { "--auto" } else { "" }
   with_tool(() => {
     run = run_command("--seed {seed} {rival.option} {seat} {auto}", input: dialogue.typed)
     expect run.exit_code == 0 and run.stderr == ""

@@ -12,7 +12,7 @@ pub data Choice { line: Text, is_typed: Bool }
 // nothing is typed but the picks and moves that stand.
 pub data Lesson {
   arguments: Text,
-  is_auto: Bool = false,
+  has_auto_option: Bool = false,
   standing: List<Choice> = [],
   typed: List<Text> = [],
   expected: List<Text> = [],
@@ -38,7 +38,7 @@ pub fn Lesson.say(edit self, line: Str, reply: Str) {
 pub fn Lesson.choose(edit self, choice: Str) {
   @standing.push(Choice { line: choice, is_typed: true })
   var reply = @fresh("moves").0
-  while @is_auto and only_choice(@choices()) is some(line) {
+  while @has_auto_option and only_choice(@choices()) is some(line) {
     @standing.push(Choice { line, is_typed: false })
     reply = "{reply.trim_suffix(last_view(reply))}You have no choice.\n{@fresh("moves").0}"
   }
@@ -70,7 +70,7 @@ pub fn Lesson.undo(edit self) {
 pub fn Lesson.retry(edit self, number: Int) { @go_back("retry {number}", pick_count + number - 1) }
 
 pub fn Lesson.expect_replies(self) {
-  arguments = if @is_auto { "{@arguments} --auto" } else { @arguments }
+  arguments = if @has_auto_option { "{@arguments} --auto" } else { @arguments }
   expect replies(arguments, @typed.join(","))[..@typed.size] == @expected
 }
 

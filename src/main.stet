@@ -35,13 +35,11 @@ unique type Session {
   level: Level,
   in_color: Bool,
   has_auto_option: Bool,
-  must_ask: Bool,  // a turn was taken back, and the player hasn't been asked since
   history: History,
 }
 
 // The end of input counts as quitting.
 fn Session.ask(edit self, prompt: Str) -> Command? {
-  @must_ask = false
   Console.print(prompt)
   line = @input.read_line() else return :quit
   commands.parse(line)
@@ -80,9 +78,6 @@ fn Session.obey(edit self, command: Anytime) {
   }
 }
 
-// Whether a turn with no choice would now be played for the player.
-fn Session.may_skip_asking(self) -> Bool { @has_auto_option and not @must_ask }
-
 fn Session.run_draft(edit self, layout: Truck, edit picks: Draft) {
   while picks.turn() is some(painter) {
     pot = match painter {
@@ -91,16 +86,20 @@ fn Session.run_draft(edit self, layout: Truck, edit picks: Draft) {
         else panic("the draft isn't over")
     }
 
-    picks.pick(pot) catch _ { panic("only a free pot is chosen") }
-    Console.print(messages.pot_picked(picks, painter, pot))
+    make_pick(edit picks, painter, pot)
   }
 }
 
-fn Session.player_pot(edit self, layout: Truck, picks: Draft) -> PotIndex {
-  // With --auto the last pot is taken without asking, except straight after a take-back. On any
-  // other turn, the player chooses.
+fn make_pick(edit picks: Draft, painter: Painter, pot: PotIndex) {
+  picks.pick(pot) catch _ { panic("only a free pot is chosen") }
+  Console.print(messages.pot_picked(picks, painter, pot))
+}
+
+fn Session.player_pot(edit self, layout: Truck, picks: Draft, must_ask: Bool = false) -> PotIndex {
+  // With --auto the last pot is taken without asking, unless `must_ask` is set. On any other turn,
+  // the player chooses.
   spec is_forced = (old @has_auto_option)
-    and not (old @must_ask)
+    and not must_ask
     and any pot: PotIndex { picks.is_last_pot(pot) }
   claim if is_forced {
     succeeds and picks.is_last_pot(result) and Session.ask never called
@@ -117,7 +116,7 @@ fn Session.player_pot(edit self, layout: Truck, picks: Draft) -> PotIndex {
     @history.turns == old @history.turns + [turn]
   }
 
-  forced = if @may_skip_asking() { picks.forced_pot() } else { none }
+  forced = if @has_auto_option and not must_ask { picks.forced_pot() } else { none }
   if forced is not none { Console.print(messages.no_choice) }
   pot = forced else @ask_for_pot(layout, picks)
   @history.record(Turn { action: :pick(picks, pot), rng: @rng, is_typed: forced is none })
@@ -147,13 +146,17 @@ fn Session.run_painting(edit self, edit game: Game) {
   claim if succeeds { game.is_over() }
 
   while not game.is_over() {
-    painter = game.turn
     move = @next_move(game)
-    receipt = game.paint(move) catch _ { panic("only a legal move is chosen") }
-    Console.print(messages.move_made(game, painter, move, receipt))
-    if game.turn == painter and not game.is_over() {
-      Console.print(messages.passed_over(painter.rival()))
-    }
+    make_move(edit game, move)
+  }
+}
+
+fn make_move(edit game: Game, move: Move) {
+  painter = game.turn
+  receipt = game.paint(move) catch _ { panic("only a legal move is chosen") }
+  Console.print(messages.move_made(game, painter, move, receipt))
+  if game.turn == painter and not game.is_over() {
+    Console.print(messages.passed_over(painter.rival()))
   }
 }
 
@@ -175,11 +178,13 @@ fn Session.show_game(self, game: Game) {
   Console.print(messages.standings(game))
 }
 
-fn Session.player_move(edit self, game: Game) -> Move {
-  // With --auto and no choice, a legal move is made without asking, except straight after a
-  // take-back. Otherwise the player chooses.
+fn Session.player_move(edit self, game: Game, must_ask: Bool = false) -> Move {
+  claim if succeeds { game.is_legal(game.turn, result) }
+
+  // With --auto and no choice, a legal move is made without asking, unless `must_ask` is set.
+  // Otherwise the player chooses.
   spec is_forced =
-    (old @has_auto_option) and not (old @must_ask) and not game.has_choice() and not game.is_over()
+    (old @has_auto_option) and not must_ask and not game.has_choice() and not game.is_over()
   claim if is_forced {
     succeeds and result == game.forced_move() and Session.ask never called
   }
@@ -195,7 +200,7 @@ fn Session.player_move(edit self, game: Game) -> Move {
     @history.turns == old @history.turns + [turn]
   }
 
-  forced = if @may_skip_asking() { game.forced_move() } else { none }
+  forced = if @has_auto_option and not must_ask { game.forced_move() } else { none }
   if forced is not none { Console.print(messages.no_choice) }
   move = forced else @ask_for_move(game)
   @history.record(Turn { action: :paint(game, move), rng: @rng, is_typed: forced is none })
@@ -257,14 +262,22 @@ fn Session.play_from_painting(edit self, start: Game) {
   @run_game_over(game)
 }
 
-// Plays on from the start of a turn that was taken back.
+// Plays on from the start of a turn that was taken back. The player is asked on that turn even if
+// they have no choice, or --auto would at once play it again.
 fn Session.play_again(edit self, layout: Truck, turn: Turn) {
   Console.print(messages.taken_back(turn.action))
-  @must_ask = true
   @rng = turn.rng
   match turn.action {
-    :pick(picks, _) => @play_from_draft(layout, picks)
-    :paint(game, _) => @play_from_painting(game)
+    :pick(start, _) => {
+      var picks = copy start
+      make_pick(edit picks, :player, @player_pot(layout, start, must_ask: true))
+      @play_from_draft(layout, picks)
+    }
+    :paint(start, _) => {
+      var game = copy start
+      make_move(edit game, @player_move(start, must_ask: true))
+      @play_from_painting(game)
+    }
   }
 }
 
@@ -280,7 +293,6 @@ fn play(options: Options) {
     level: options.level,
     in_color,
     has_auto_option: options.auto,
-    must_ask: false,
     history: History(),
   }
 

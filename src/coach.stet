@@ -1,7 +1,8 @@
 // The coach's advice, which is the same whichever level is being played. It draws no random
 // numbers, so asking for it can't change the computer's play.
-import ./computer { Level, is_best, is_first_with_its_score, score }
+import ./computer { Level }
 import ./game { Game, Move, bare_count, can_force }
+import ./search { is_best, is_first_with_its_score, score }
 
 const max_endgame_panels = 10
 
@@ -32,10 +33,10 @@ pub fn hint(game: Game) -> Move {
         == (game.lead(game.turn) + score(game, move, lookahead(game)) >= lead)
     }
   } by {
-    computer.a_full_score_is_exact(game, move, lookahead(game), lead)
+    search.a_full_score_is_exact(game, move, lookahead(game), lead)
   }
 
-  computer.first_best_move(game, lookahead(game))
+  search.first_best_move(game, lookahead(game))
 }
 
 // `rupees` is roughly how much more the hint scores than the move that was made.
@@ -63,7 +64,7 @@ pub fn review(game: Game, move: Move) -> Remark {
   }
 
   best = hint(game)
-  gap = computer.worth(game, best, lookahead(game)) - computer.worth(game, move, lookahead(game))
+  gap = search.worth(game, best, lookahead(game)) - search.worth(game, move, lookahead(game))
   rupees = (gap + 50) / 100 * 100
   if rupees == 0 { :good } else { :beaten_by(best, rupees) }
 }

@@ -32,9 +32,9 @@ fn expect_reviews(game: Game) -> List<Int> {
 
   // No game lasts more than 18 moves.
   depth = if game.surfaces.count(surface => surface is :bare(_)) <= 10 { 18 } else { 4 }
-  top = computer.worth(game, best, depth)
+  top = search.worth(game, best, depth)
   game.legal_moves().map(move => {
-    gap = top - computer.worth(game, move, depth)
+    gap = top - search.worth(game, move, depth)
     rupees = gap - gap % 100 + if gap % 100 < 50 { 0 } else { 100 }
     expect review(game, move) == if rupees == 0 { :good } else { :beaten_by(best, rupees) }
     gap

@@ -366,7 +366,7 @@ pub fn Game.paint(edit self, move: Move) -> Receipt {
     @turn == if has_move(@surfaces, @shelves[Int(rival)]) { rival } else { old @turn }
   }
 
-  // This sums up the change, for the proofs about the computer's search.
+  // This sums up the change, for the proofs about the search.
   claim if succeeds {
     leads_to(old self, move, self) and result.stranded.size <= panel_count
   }

@@ -11,6 +11,7 @@ import ./game { Game, Move }
 import ./history { History, Turn }
 import ./messages
 import ./picture
+import ./search
 import ./truck { Truck }
 
 // Panels of the Truck: a coloring duel on a Karachi truck.
@@ -163,7 +164,7 @@ fn make_move(edit game: Game, move: Move) {
 fn Session.next_move(edit self, game: Game) -> Move {
   claim if succeeds { game.is_legal(game.turn, result) }
   claim if game.turn is :computer {
-    succeeds and computer.is_best(game, result, (old @level).lookahead)
+    succeeds and search.is_best(game, result, (old @level).lookahead)
   }
 
   match game.turn {

@@ -1,5 +1,5 @@
 // Proves that swapping a panel with its mirror makes no difference to how a game plays. That's why
-// the computer's search need only open a pair on one side.
+// the search need only open a pair on one side.
 part of game
 
 pub spec fn swapped(panel: Panel, pair: Panel) -> Panel {

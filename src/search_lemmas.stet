@@ -1,6 +1,6 @@
 // Lemmas that show that the search's shortcuts don't change the forecast, and that a search to
 // the end of the game is exact.
-part of computer
+part of search
 
 spec fn step_score(step: Preview, painter: Painter, lookahead: Int) -> Int {
   require lookahead >= 0

@@ -11,6 +11,7 @@ import ./game { Game, Move }
 import ./history { History, Turn }
 import ./messages
 import ./picture
+import ./rehearsal
 import ./search
 import ./truck { Truck }
 
@@ -83,7 +84,7 @@ fn Session.run_draft(edit self, layout: Truck, edit picks: Draft) {
   while picks.turn() is some(painter) {
     pot = match painter {
       :player => @player_pot(layout, picks)
-      :computer => computer.choose_pot(layout, picks, @level.rehearsals, edit @rng)
+      :computer => rehearsal.choose_pot(layout, picks, @level.rehearsals, edit @rng)
         else panic("the draft isn't over")
     }
 

@@ -9,6 +9,7 @@ import ../game { Game, Move }
 import ../main { with_tool }
 import ../messages
 import ../picture
+import ../rehearsal
 import ../truck { Truck }
 import ./transcript { end_prompt, move_prompt, only_choice, pot_prompt }
 
@@ -111,7 +112,7 @@ pub fn expected_game(
   while picks.turn() is some(painter) {
     choice: PotIndex? = match painter {
       :player => whim.choice(picks.free_pots())
-      :computer => computer.choose_pot(layout, picks, rival.rehearsals, edit rng)
+      :computer => rehearsal.choose_pot(layout, picks, rival.rehearsals, edit rng)
     }
 
     pot = choice else panic("a pot is left")

@@ -108,7 +108,7 @@ The stronger levels look further ahead before they paint. They also rehearse bef
 
 The ustad is also your coach, whichever level you're playing.
 
-- `hint` names the move that the coach scores highest.
+- `hint` names the move that the coach scores highest. Of equally good moves, it names the first that `moves` lists.
 - `review` numbers your moves from 1, and says of each that it was good, or which move was better and by about how much. That's the gap between the coach's scores for the two, on that move's own turn.
 - `undo` takes back the last pick or move that you typed, and all that has happened since. You can repeat it as far as your first pick.
 - `retry 3` goes back to just before your third move.
